@@ -1,0 +1,23 @@
+# Notes
+
+## Open questions
+SPEC.md leaves these open. Each has the answer that the library gives today.
+
+- **Does the hardware jump to a new value, or sweep to it?** A change is taken to be a jump, so
+  only the setup after each change is checked. A change may therefore skip over a band that a limit
+  with `or` or `if` forbids. If a setting sweeps, as one on a motor does, this needs another look.
+- **Is "which values matter most" a ranking, or weights?** It's a ranking, since steps of rate,
+  energy and length can't be compared. One step of a setting outweighs any number of steps of
+  those ranked below it.
+- **When does a limit bind?** When moving one setting of the answer by one step would break it.
+- **May an order take a detour, such as turning the energy down and up again?** No. The customer
+  didn't ask for those values, so the library reports no order instead.
+
+## Rules that always hold
+1. Every setup that I'm given, including each one along the way, satisfies all the limits.
+2. If what I ask for is allowed, I get exactly that.
+3. A value that I've locked is never altered to make the others fit, even for a moment.
+4. No allowed setup that keeps my locks is nearer to my request than the one that I'm given.
+5. I'm only told that nothing fits when nothing does.
+6. An order changes one setting at a time, never overshoots, and ends at the setup that I was given.
+7. If I don't get what I asked for, I'm told of a limit that's in the way.
