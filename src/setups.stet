@@ -1,0 +1,43 @@
+// A laser's three settings, and boxes of their values.
+
+pub type Setting = rate | energy | length
+
+// A value for each setting, in whole steps.
+pub data Setup { rate: i32, energy: i32, length: i32 }
+
+pub fn Setup.get(self, setting: Setting) -> i32 {
+  match setting {
+    :rate => @rate
+    :energy => @energy
+    :length => @length
+  }
+}
+
+// Returns this setup with one setting changed.
+pub fn Setup.changed(self, setting: Setting, steps: i32) -> Setup {
+  match setting {
+    :rate => Setup { ..self, rate: steps }
+    :energy => Setup { ..self, energy: steps }
+    :length => Setup { ..self, length: steps }
+  }
+}
+
+// The values from `low` to `high`, including both.
+pub data Span { low: i32, high: i32 } where low <= high
+
+pub fn Span.has(self, steps: i32) -> Bool { @low <= steps <= @high }
+
+// The setups that have each setting in its span.
+pub data Region { rate: Span, energy: Span, length: Span }
+
+pub fn Region.get(self, setting: Setting) -> Span {
+  match setting {
+    :rate => @rate
+    :energy => @energy
+    :length => @length
+  }
+}
+
+pub fn Region.has(self, setup: Setup) -> Bool {
+  @rate.has(setup.rate) and @energy.has(setup.energy) and @length.has(setup.length)
+}
