@@ -1,6 +1,6 @@
 // The arithmetic that limits are made of.
 
-import ./setups { Setup }
+import ./setups { Region, Setup, Span }
 
 // These two bounds keep a formula's value inside an i128, whatever the setup.
 pub const max_factor = 1_000_000_000_000_000_000
@@ -39,4 +39,63 @@ pub fn Formula.value(self, setup: Setup) -> i128 {
   base = @constant + @energy * energy + (@length + @energy_length * energy) * length
   slope = @rate + @rate_energy * energy + (@rate_length + @rate_energy_length * energy) * length
   base + slope * rate
+}
+
+// No term has a setting twice, so a formula is a straight line along each setting. Its least value
+// in a region is therefore at a corner.
+pub fn Formula.is_positive_in(self, region: Region) -> Bool {
+  claim every setup: Setup {
+    if result and region.has(setup) { @exact(setup.rate, setup.energy, setup.length) > 0 }
+  } by {
+    corners_decide(self, region, setup)
+  }
+
+  region.corners().all(corner => @value(corner) > 0)
+}
+
+proof fn corners_decide(formula: Formula, region: Region, setup: Setup) {
+  claim if region.has(setup) and every corner in region.corners() {
+    formula.exact(corner.rate, corner.energy, corner.length) > 0
+  } {
+    formula.exact(setup.rate, setup.energy, setup.length) > 0
+  }
+
+  along_length(formula, region.rate.low, region.energy.low, region.length, setup.length)
+  along_length(formula, region.rate.low, region.energy.high, region.length, setup.length)
+  along_length(formula, region.rate.high, region.energy.low, region.length, setup.length)
+  along_length(formula, region.rate.high, region.energy.high, region.length, setup.length)
+  along_energy(formula, region.rate.low, region.energy, setup.energy, setup.length)
+  along_energy(formula, region.rate.high, region.energy, setup.energy, setup.length)
+  along_rate(formula, region.rate, setup.rate, setup.energy, setup.length)
+}
+
+proof fn along_rate(formula: Formula, span: Span, rate: Int, energy: Int, length: Int) {
+  claim if span.low <= rate <= span.high {
+    formula.exact(rate, energy, length)
+      >= min(formula.exact(span.low, energy, length), formula.exact(span.high, energy, length))
+  }
+
+  ends_decide(formula.exact(1, energy, length) - formula.exact(0, energy, length), span, rate)
+}
+
+proof fn along_energy(formula: Formula, rate: Int, span: Span, energy: Int, length: Int) {
+  claim if span.low <= energy <= span.high {
+    formula.exact(rate, energy, length)
+      >= min(formula.exact(rate, span.low, length), formula.exact(rate, span.high, length))
+  }
+
+  ends_decide(formula.exact(rate, 1, length) - formula.exact(rate, 0, length), span, energy)
+}
+
+proof fn along_length(formula: Formula, rate: Int, energy: Int, span: Span, length: Int) {
+  claim if span.low <= length <= span.high {
+    formula.exact(rate, energy, length)
+      >= min(formula.exact(rate, energy, span.low), formula.exact(rate, energy, span.high))
+  }
+
+  ends_decide(formula.exact(rate, energy, 1) - formula.exact(rate, energy, 0), span, length)
+}
+
+proof fn ends_decide(slope: Int, span: Span, at: Int) {
+  claim if span.low <= at <= span.high { slope * at >= min(slope * span.low, slope * span.high) }
 }

@@ -16,6 +16,15 @@ pub fn Limit.holds(self, setup: Setup) -> Bool {
   @alternatives.any(formula => formula.value(setup) <= 0)
 }
 
+// Returns true if every setup in the region breaks this limit.
+pub fn Limit.rules_out(self, region: Region) -> Bool {
+  claim every setup: Setup {
+    if result and region.has(setup) { not @is_satisfied(setup) }
+  }
+
+  @alternatives.all(formula => formula.is_positive_in(region))
+}
+
 // All that a unit's description says: each setting's range, and the limits that link them.
 pub data Envelope { ranges: Region, limits: List<Limit> }
 

@@ -41,3 +41,16 @@ pub fn Region.get(self, setting: Setting) -> Span {
 pub fn Region.has(self, setup: Setup) -> Bool {
   @rate.has(setup.rate) and @energy.has(setup.energy) and @length.has(setup.length)
 }
+
+pub fn Region.corners(self) -> [Setup; 8] {
+  [
+    Setup { rate: @rate.low, energy: @energy.low, length: @length.low },
+    Setup { rate: @rate.low, energy: @energy.low, length: @length.high },
+    Setup { rate: @rate.low, energy: @energy.high, length: @length.low },
+    Setup { rate: @rate.low, energy: @energy.high, length: @length.high },
+    Setup { rate: @rate.high, energy: @energy.low, length: @length.low },
+    Setup { rate: @rate.high, energy: @energy.low, length: @length.high },
+    Setup { rate: @rate.high, energy: @energy.high, length: @length.low },
+    Setup { rate: @rate.high, energy: @energy.high, length: @length.high },
+  ]
+}
