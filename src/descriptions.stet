@@ -1,0 +1,86 @@
+// Compiles a unit's description, which has a range or a limit on each line.
+
+import ./conditions
+import ./limits { Envelope, Limit }
+import ./setups { Region, Setting, Span }
+import ./tokens { Mistake, Tokens }
+
+// Why a description was refused. Lines count from 1, and 0 means the description as a whole.
+pub data BadDescription { line: Int, message: Text }
+
+// A step beyond the highest value still has to fit in an i32.
+const max_steps = 2_000_000_000
+
+// What the lines so far have said.
+type Draft {
+  ranges: Map<Setting, Span> = Map(),
+  names: Set<Text> = Set(),
+  limits: List<Limit> = [],
+}
+
+// This takes bytes, since text that isn't UTF-8 would abort a caller in C.
+pub fn compile(description: [u8]) -> Envelope fails BadDescription {
+  byte_order_mark: [u8; 3] = [0xef, 0xbb, 0xbf]
+  lines = (description.strip_prefix(byte_order_mark) else description).split('\n').list()
+
+  var draft = Draft {}
+  for index, line in lines {
+    draft.add_line(line) catch mistake {
+      fail BadDescription { line: index + 1, message: mistake.message }
+    }
+  }
+
+  ranges = Region {
+    rate: draft.range(:rate),
+    energy: draft.range(:energy),
+    length: draft.range(:length),
+  }
+
+  Envelope { ranges, limits: draft.limits }
+}
+
+fn Draft.add_line(edit self, line: [u8]) {
+  (content, _comment) = line.cut('#')
+  text = content.trim().utf8() else fail Mistake { message: "the line isn't UTF-8" }
+
+  // Otherwise the first comment would hide the rest of a file whose lines end in a bare CR.
+  if line.trim().has('\r') { fail Mistake { message: "lines have to end in LF or CR LF" } }
+  if text.is_empty() { return }
+
+  (name, rest) = text.cut(':')
+  if rest is some(condition) { @add_limit(name.trim(), condition) } else { @add_range(text) }
+}
+
+fn Draft.add_limit(edit self, name: Str, condition: Str) {
+  if name.is_empty() { fail Mistake { message: "the limit has no name" } }
+  if @names.has(name) or Setting.from_name(name) is not none {
+    fail Mistake { message: "the name `{name}` is taken" }
+  }
+
+  @limits.push(Limit { name, alternatives: conditions.compile(condition) })
+  @names.add(name)
+}
+
+fn Draft.add_range(edit self, text: Str) {
+  var tokens = Tokens(text)
+  setting = Setting.from_name(tokens.peek())
+    else fail tokens.unexpected("a setting's range, or a limit's name and a colon")
+
+  tokens.demand(setting.name)
+  low = tokens.number("the lowest value")
+  tokens.demand("..")
+  high = tokens.number("the highest value")
+  tokens.demand_end()
+
+  if low > high { fail Mistake { message: "the range is empty" } }
+  if high > max_steps { fail Mistake { message: "{high} is over {max_steps}" } }
+  if @ranges.has(setting) {
+    fail Mistake { message: "{setting.name} already has a range" }
+  }
+
+  @ranges[setting] = Span { low: i32(low), high: i32(high) }
+}
+
+fn Draft.range(self, setting: Setting) -> Span {
+  @ranges.get(setting) else fail BadDescription { line: 0, message: "{setting.name} has no range" }
+}

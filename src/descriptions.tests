@@ -1,0 +1,65 @@
+import ./setups { Setup }
+
+const ranges = "rate 1..2000\nenergy 0..400\nlength 200..9000\n"
+
+fn refusal(description: [u8]) -> Text {
+  _ = compile(description) catch bad { return "{bad.line}: {bad.message}" }
+  "accepted"
+}
+
+test "a description has ranges, named limits, comments and blank lines, in any order" {
+  envelope = compile("""
+    # Unit 17
+    vidutinė galia: rate * energy <= 40_000  # 40 W
+
+    length 200..9000
+      energy 0 .. 400
+    rate 1..2000
+    peak power : energy <= length
+    """)
+
+  expect envelope.ranges == Region {
+    rate: Span { low: 1, high: 2000 },
+    energy: Span { low: 0, high: 400 },
+    length: Span { low: 200, high: 9000 },
+  }
+
+  expect envelope.broken_by(Setup { rate: 200, energy: 201, length: 200 })
+    == ["vidutinė galia", "peak power"]
+}
+
+test "a file from a Windows editor means the same" {
+  text = ranges + "power: rate * energy <= 9 # W\n"
+  expect compile(concat([[0xef, 0xbb, 0xbf], text.replace("\n", "\r\n")])) == compile(text)
+}
+
+test "only a comment may be in another encoding" {
+  expect refusal(concat([ranges, "# ", [0xeb]])) == "accepted"
+  expect refusal(concat([ranges, [0xeb], ": rate < 5"])) == "4: the line isn't UTF-8"
+}
+
+test "a mistake is reported with its line" {
+  expect refusal("") == "0: rate has no range"
+  expect refusal("rate 1..2\nenergy 1..2") == "0: length has no range"
+  expect refusal("rate 2..1") == "1: the range is empty"
+  expect refusal("\nrate -1..1") == "2: expected the lowest value, but found `-`"
+  expect refusal("rate 1..2 kHz") == "1: expected the end of the line, but found `kHz`"
+  expect refusal("rate 0..2000000001") == "1: 2000000001 is over 2000000000"
+  expect refusal(ranges + "energy 1..2") == "4: energy already has a range"
+  expect refusal(ranges + " : rate < 5") == "4: the limit has no name"
+  expect refusal(ranges + "rate: rate < 5") == "4: the name `rate` is taken"
+  expect refusal(ranges + "a: rate < 5\na: rate < 6") == "5: the name `a` is taken"
+  expect refusal(ranges + "a: rate * rate < 5") == "4: rate is multiplied by itself"
+}
+
+test "no limit is dropped silently" {
+  expect refusal(ranges + "rate <= 5") == "4: expected the lowest value, but found `<=`"
+  expect refusal(ranges + "power rate * energy <= 5")
+    == "4: expected a setting's range, or a limit's name and a colon, but found `power`"
+
+  expect refusal(ranges + "# Power\rpower: rate < 5") == "4: lines have to end in LF or CR LF"
+}
+
+test "no bytes make the compiler panic" (bytes: List<u8>) {
+  _ = refusal(concat([each("", ranges, "rate ", "name: rate <"), bytes]))
+}
