@@ -1,6 +1,6 @@
 // The arithmetic that limits are made of.
 
-import ./setups { Region, Setup, Span }
+import ./setups { Region, Setting, Setup, Span }
 
 // These two bounds keep a formula's value inside an i128, whatever the setup.
 pub const max_factor = 1_000_000_000_000_000_000
@@ -39,6 +39,17 @@ pub fn Formula.value(self, setup: Setup) -> i128 {
   base = @constant + @energy * energy + (@length + @energy_length * energy) * length
   slope = @rate + @rate_energy * energy + (@rate_length + @rate_energy_length * energy) * length
   base + slope * rate
+}
+
+// Returns the most that one setting can change this formula's value within a region.
+pub fn Formula.swing(self, region: Region, setting: Setting) -> i128 {
+  var most: i128 = 0
+  for corner in region.corners() {
+    lowest = corner.changed(setting, region.get(setting).low)
+    if corner != lowest { most = max(most, (@value(corner) - @value(lowest)).abs()) }
+  }
+
+  most
 }
 
 // No term has a setting twice, so a formula is a straight line along each setting. Its least value

@@ -27,6 +27,9 @@ pub data Span { low: i32, high: i32 } where low <= high
 
 pub fn Span.has(self, steps: i32) -> Bool { @low <= steps <= @high }
 
+// Returns the value in this span that's nearest to `steps`.
+pub fn Span.nearest_to(self, steps: i32) -> i32 { steps.clamp(@low, @high) }
+
 // The setups that have each setting in its span.
 pub data Region { rate: Span, energy: Span, length: Span }
 
@@ -40,6 +43,26 @@ pub fn Region.get(self, setting: Setting) -> Span {
 
 pub fn Region.has(self, setup: Setup) -> Bool {
   @rate.has(setup.rate) and @energy.has(setup.energy) and @length.has(setup.length)
+}
+
+// Returns this region with one setting's span changed.
+pub fn Region.changed(self, setting: Setting, span: Span) -> Region {
+  match setting {
+    :rate => Region { ..self, rate: span }
+    :energy => Region { ..self, energy: span }
+    :length => Region { ..self, length: span }
+  }
+}
+
+// Cuts this region in two across one setting.
+pub fn Region.halves(self, setting: Setting) -> (Region, Region) {
+  require @get(setting).low < @get(setting).high
+
+  Span { low, high } = @get(setting)
+  middle = i32((Int(low) + high).floor_div(2))
+  lower = @changed(setting, Span { low, high: middle })
+  upper = @changed(setting, Span { low: middle + 1, high })
+  (lower, upper)
 }
 
 pub fn Region.corners(self) -> [Setup; 8] {

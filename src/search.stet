@@ -1,0 +1,61 @@
+// Finds the nearest setup that satisfies some limits, by branch and bound.
+//
+// Regions wait in a queue, ranked by their nearest setups. If the first region's nearest setup
+// satisfies the limits, nothing can beat it. Otherwise that region is halved, and a half is dropped
+// if some limit rules all of it out.
+
+import ./goals { Goal, Rank }
+import ./limits { Limit }
+import ./setups { Region, Setting, Setup }
+
+pub type Outcome = found(Setup) | nothing_fits | gave_up
+
+// `rank` is that of the region's nearest setup, and `depth` counts the splits that made it.
+data Candidate { region: Region, rank: Rank, depth: Int }
+
+pub spec fn fits(limits: [Limit], region: Region, setup: Setup) -> Bool {
+  region.has(setup) and every limit in limits { limit.is_satisfied(setup) }
+}
+
+// Gives up if it would have to split more than `max_splits` regions.
+pub fn nearest(limits: [Limit], region: Region, goal: Goal, max_splits: Int) -> Outcome {
+  var queue = Heap<Candidate>(), splits = 0
+  offer(edit queue, limits, goal, region, 0)
+
+  loop {
+    candidate = queue.pop(is_nearer) else return :nothing_fits
+    setup = goal.nearest_in(candidate.region)
+    if limits.all(limit => limit.holds(setup)) { return :found(setup) }
+    if splits >= max_splits { return :gave_up }
+
+    splits += 1
+    (lower, upper) = candidate.region.halves(setting_to_split(limits, candidate, setup))
+    offer(edit queue, limits, goal, lower, candidate.depth + 1)
+    offer(edit queue, limits, goal, upper, candidate.depth + 1)
+  }
+}
+
+fn is_nearer(a: Candidate, b: Candidate) -> Bool { a.rank < b.rank }
+
+// Queues a region, unless some limit rules it out.
+fn offer(edit queue: Heap<Candidate>, limits: [Limit], goal: Goal, region: Region, depth: Int) {
+  if limits.any(limit => limit.rules_out(region)) { return }
+  queue.push(Candidate { region, rank: goal.rank(goal.nearest_in(region)), depth }, is_nearer)
+}
+
+// Chooses the setting that has most effect on a limit that the setup breaks. Any choice would give
+// the same answer, but a poor one can cut the region up along the whole edge of a limit. For the
+// same reason the broken limits take turns, since it may be the others that rule the region out.
+fn setting_to_split(limits: [Limit], candidate: Candidate, setup: Setup) -> Setting {
+  region = candidate.region
+  var broken = List<Int>()
+  for index, limit in limits {
+    if not limit.holds(setup) { broken.push(index) }
+  }
+
+  limit = limits[broken[candidate.depth % broken.size]]
+  formula = limit.alternatives.first_where(formula => not formula.is_positive_in(region))
+    else panic("a region that's ruled out isn't queued")
+
+  Setting.all.max_by(setting => formula.swing(region, setting)) else panic("there are settings")
+}

@@ -1,0 +1,71 @@
+import random
+import ./descriptions
+import ./goals { Priority }
+import ./samples
+
+fn setup(rate: i32, energy: i32, length: i32) -> Setup { Setup { rate, energy, length } }
+
+const widest = "rate 1..2000000000\nenergy 1..2000000000\nlength 1..2000000000\n"
+
+// The few splits that this allows make each test a test of speed too.
+fn search(limits: Str, wanted: Setup, priority: Priority) -> Outcome {
+  envelope = descriptions.compile(widest + limits)
+  nearest(envelope.limits, envelope.ranges, Goal { wanted, priority }, 2000)
+}
+
+test "it finds what trying every setup finds" (seed: u32) {
+  var rng = random.new(seed)
+  sample = samples.random_sample(edit rng)
+  envelope = descriptions.compile(sample.description)
+  for priority in Priority.all {
+    wanted = samples.random_setup(edit rng)
+    best = samples.model_nearest(sample.allowed, wanted, priority)
+    expect nearest(envelope.limits, envelope.ranges, Goal { wanted, priority }, 1000)
+      == if best is some(expected) { :found(expected) } else { :nothing_fits }
+  }
+}
+
+test "the setting that matters less gives way" {
+  power = "power: rate * energy <= 40000"
+  expect search(power, setup(1000, 90, 5), :rate_energy_length) == :found(setup(1000, 40, 5))
+  expect search(power, setup(1000, 90, 5), :length_energy_rate) == :found(setup(444, 90, 5))
+}
+
+test "a tie goes to the settings that matter less, and then to the lower value" {
+  band = "band: rate <= 40 or rate >= 50\n"
+  expect search(band, setup(45, 9, 9), :rate_energy_length) == :found(setup(40, 9, 9))
+  expect search(band + "low: if rate < 45 then length < 9", setup(45, 9, 9), :rate_energy_length)
+    == :found(setup(50, 9, 9))
+}
+
+test "the widest ranges take few splits" {
+  most = setup(i32.max_value(), i32.max_value(), i32.max_value())
+  expect search("a: rate * energy * length <= 1000000000000000000", most, :energy_rate_length)
+    == :found(setup(500_000_000, 2_000_000_000, 1))
+
+  expect search("a: rate + energy + length <= 1000000000", most, :length_rate_energy)
+    == :found(setup(1, 1, 999_999_998))
+
+  expect search("a: 1000000000 * rate + energy + length <= 9000000001", most, :rate_length_energy)
+    == :found(setup(8, 1, 1_000_000_000))
+
+  expect search(
+    "a: rate <= energy\nb: energy <= length\nc: length <= 77777",
+    most,
+    :rate_energy_length,
+  ) == :found(setup(77777, 77777, 77777))
+}
+
+test "a limit with a long edge doesn't hide the two that conflict" {
+  limits = "edge: rate * energy <= 1000000000000\nlow: length < 777777\nhigh: length > 999999"
+  expect search(limits, setup(9_000_000, 9_000_000, 5), :rate_energy_length) == :nothing_fits
+}
+
+test "it gives up when the limits amount to factoring a large number" {
+  limits = """
+    low: rate * energy >= 999999937 * 999999929
+    high: rate * energy <= 999999937 * 999999929
+    """
+
+  expect search(limits, setup(1, 1, 1), :rate_energy_length) == :gave_up
+}
