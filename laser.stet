@@ -1,1 +1,58 @@
 // Turns a customer's request into the nearest setup that a pulsed laser's limits allow.
+
+import ./src/descriptions { BadDescription }
+import ./src/limits { Envelope }
+import ./src/requests { Request }
+import ./src/setups { Setup }
+
+// One laser's compiled limits. It never changes, so threads may share it.
+pub type Unit { envelope: Envelope }
+
+// How much work one plan may take.
+pub data Effort {
+  // How many times a search may split a region of setups in two.
+  max_splits: u32 = 250_000,
+}
+
+export fn default_effort() -> Effort { Effort {} }
+
+// The answer to a request.
+pub data Plan {
+  // The nearest allowed setup that has the locked values.
+  setup: Setup,
+}
+
+// Why there's no plan.
+pub type Refusal =
+  // No allowed setup has the locked values.
+  | nothing_fits
+  // The search reached the effort's max_splits, so there may or may not be an answer.
+  | out_of_effort
+
+// Compiles a unit's description, whose format is in README.md.
+export fn Unit.compile(description: [u8]) -> Unit fails BadDescription {
+  envelope = descriptions.compile(description)
+
+  // A search that gives up shows nothing wrong with the description.
+  anything = Request { wanted: envelope.ranges.corners()[0], priority: :rate_energy_length }
+  if anything.nearest(envelope, default_effort().max_splits) is :nothing_fits {
+    fail BadDescription { line: 0, message: "no setup satisfies all the limits" }
+  }
+
+  Unit { envelope }
+}
+
+// Names the limits that a setup breaks, so it's empty if the setup is allowed. A range goes by the
+// name of its setting.
+export fn Unit.broken_limits(self, setup: Setup) -> List<Text> { @envelope.broken_by(setup) }
+
+// Answers a request.
+export fn Unit.plan(self, request: Request, effort: Effort) -> Plan fails Refusal {
+  setup = match request.nearest(@envelope, effort.max_splits) {
+    :found(nearest) => nearest
+    :nothing_fits => fail Refusal.nothing_fits
+    :gave_up => fail Refusal.out_of_effort
+  }
+
+  Plan { setup }
+}

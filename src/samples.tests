@@ -2,6 +2,7 @@
 
 import random
 import ./goals { Priority }
+import ./requests { Locks, Request }
 import ./setups { Setup }
 
 // Every range lies within 0..=top.
@@ -97,4 +98,18 @@ pub fn model_nearest(setups: [Setup], wanted: Setup, priority: Priority) -> Setu
   }
 
   best.min_by(setup => names.map(name => value_of(setup, name)))
+}
+
+pub fn random_request(edit rng: random.Rng) -> Request {
+  Request {
+    wanted: random_setup(edit rng),
+    priority: Priority.all[rng.below(6)],
+    locks: Locks { rate: rng.below(4) == 0, energy: rng.below(4) == 0, length: rng.below(4) == 0 },
+  }
+}
+
+pub fn keeps_locks(request: Request, setup: Setup) -> Bool {
+  (not request.locks.rate or setup.rate == request.wanted.rate)
+    and (not request.locks.energy or setup.energy == request.wanted.energy)
+    and (not request.locks.length or setup.length == request.wanted.length)
 }

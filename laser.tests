@@ -1,0 +1,68 @@
+import random
+import ./src/requests { Locks }
+import ./src/samples
+
+const description = """
+  rate 1..2000
+  energy 0..400
+  length 200..9000
+  average power: rate * energy <= 40_000
+  peak power: 2 * energy <= length
+  """
+
+fn setup(rate: i32, energy: i32, length: i32) -> Setup { Setup { rate, energy, length } }
+
+fn ask(wanted: Setup, locks: Locks = Locks {}, effort: Effort = Effort {}) -> Plan {
+  Unit.compile(description).plan(Request { wanted, priority: :rate_length_energy, locks }, effort)
+}
+
+test "an allowed request comes back unchanged, with no effort" {
+  expect ask(setup(100, 400, 800), effort: Effort { max_splits: 0 }).setup == setup(100, 400, 800)
+}
+
+test "a lock outranks the priorities" {
+  expect ask(setup(1000, 300, 250)).setup == setup(1000, 40, 250)
+  expect ask(setup(1000, 300, 250), Locks { energy: true }).setup == setup(133, 300, 600)
+}
+
+test "locks that can't be kept are refused" {
+  expect ask(setup(1000, 41, 250), Locks { rate: true, energy: true }) fails :nothing_fits
+  expect ask(setup(2001, 0, 250), Locks { rate: true }) fails :nothing_fits
+}
+
+test "any numbers may be asked for" {
+  expect ask(setup(i32.max_value(), i32.min_value(), -1)).setup == setup(2000, 0, 200)
+}
+
+test "a search that's cut short says so" {
+  expect ask(setup(1000, 300, 250), effort: Effort { max_splits: 2 }) fails :out_of_effort
+}
+
+test "limits that contradict each other are refused" {
+  expect Unit.compile(description + "\nbright: rate * energy > 40_000") fails BadDescription {
+    line: 0,
+    message: "no setup satisfies all the limits",
+  }
+}
+
+test "plans agree with the model" (seed: u32) {
+  var rng = random.new(seed)
+  sample = samples.random_sample(edit rng)
+  if sample.allowed.is_empty() {
+    expect Unit.compile(sample.description) fails BadDescription { line: 0, .. }
+    return
+  }
+
+  unit = Unit.compile(sample.description)
+  for _ in 0..10 {
+    request = samples.random_request(edit rng)
+    expect unit.broken_limits(request.wanted).is_empty() == sample.allowed.has(request.wanted)
+
+    open = sample.allowed.filter(one => samples.keeps_locks(request, one))
+    if samples.model_nearest(open, request.wanted, request.priority) is some(best) {
+      expect unit.plan(request, Effort {}).setup == best
+    } else {
+      expect unit.plan(request, Effort {}) fails :nothing_fits
+    }
+  }
+}
