@@ -1,5 +1,6 @@
 // Turns a customer's request into the nearest setup that a pulsed laser's limits allow.
 
+import ./src/bindings { Binding }
 import ./src/descriptions { BadDescription }
 import ./src/limits { Envelope }
 import ./src/requests { Request }
@@ -20,6 +21,8 @@ export fn default_effort() -> Effort { Effort {} }
 pub data Plan {
   // The nearest allowed setup that has the locked values.
   setup: Setup,
+  // The limits that stop a setting from moving one step away from that setup.
+  bindings: List<Binding>,
 }
 
 // Why there's no plan.
@@ -54,5 +57,5 @@ export fn Unit.plan(self, request: Request, effort: Effort) -> Plan fails Refusa
     :gave_up => fail Refusal.out_of_effort
   }
 
-  Plan { setup }
+  Plan { setup, bindings: bindings.find(@envelope, setup) }
 }

@@ -1,6 +1,8 @@
 import random
+import ./src/bindings { Direction }
 import ./src/requests { Locks }
 import ./src/samples
+import ./src/setups { Setting }
 
 const description = """
   rate 1..2000
@@ -45,6 +47,16 @@ test "limits that contradict each other are refused" {
   }
 }
 
+fn check_bindings(sample: samples.Sample, plan: Plan) {
+  for setting in Setting.all {
+    for (direction, step) in [(Direction.down, -1), (Direction.up, 1)] {
+      neighbor = plan.setup.changed(setting, i32(plan.setup.get(setting) + step))
+      is_bound = plan.bindings.any(one => one.setting == setting and one.direction == direction)
+      expect is_bound == not sample.allowed.has(neighbor)
+    }
+  }
+}
+
 test "plans agree with the model" (seed: u32) {
   var rng = random.new(seed)
   sample = samples.random_sample(edit rng)
@@ -60,7 +72,9 @@ test "plans agree with the model" (seed: u32) {
 
     open = sample.allowed.filter(one => samples.keeps_locks(request, one))
     if samples.model_nearest(open, request.wanted, request.priority) is some(best) {
-      expect unit.plan(request, Effort {}).setup == best
+      plan = unit.plan(request, Effort {})
+      expect plan.setup == best
+      check_bindings(sample, plan)
     } else {
       expect unit.plan(request, Effort {}) fails :nothing_fits
     }
