@@ -3,6 +3,7 @@
 import ./src/bindings { Binding }
 import ./src/descriptions { BadDescription }
 import ./src/limits { Envelope }
+import ./src/orders { Change, Trip }
 import ./src/requests { Request }
 import ./src/setups { Setup }
 
@@ -13,6 +14,8 @@ pub type Unit { envelope: Envelope }
 pub data Effort {
   // How many times a search may split a region of setups in two.
   max_splits: u32 = 250_000,
+  // How many changes an order may have.
+  max_changes: u32 = 1000,
 }
 
 export fn default_effort() -> Effort { Effort {} }
@@ -23,6 +26,8 @@ pub data Plan {
   setup: Setup,
   // The limits that stop a setting from moving one step away from that setup.
   bindings: List<Binding>,
+  // The changes that lead from the current setup to that one, or none if no order was found.
+  order: List<Change>?,
 }
 
 // Why there's no plan.
@@ -49,13 +54,15 @@ export fn Unit.compile(description: [u8]) -> Unit fails BadDescription {
 // name of its setting.
 export fn Unit.broken_limits(self, setup: Setup) -> List<Text> { @envelope.broken_by(setup) }
 
-// Answers a request.
-export fn Unit.plan(self, request: Request, effort: Effort) -> Plan fails Refusal {
+// Answers a request for a laser that's now at `current`, which only affects the order.
+export fn Unit.plan(self, current: Setup, request: Request, effort: Effort) -> Plan fails Refusal {
   setup = match request.nearest(@envelope, effort.max_splits) {
     :found(nearest) => nearest
     :nothing_fits => fail Refusal.nothing_fits
     :gave_up => fail Refusal.out_of_effort
   }
 
-  Plan { setup, bindings: bindings.find(@envelope, setup) }
+  trip = Trip { start: current, end: setup, locks: request.locks }
+  order = orders.find(@envelope, trip, effort.max_changes, effort.max_splits)
+  Plan { setup, bindings: bindings.find(@envelope, setup), order }
 }

@@ -15,7 +15,8 @@ const description = """
 fn setup(rate: i32, energy: i32, length: i32) -> Setup { Setup { rate, energy, length } }
 
 fn ask(wanted: Setup, locks: Locks = Locks {}, effort: Effort = Effort {}) -> Plan {
-  Unit.compile(description).plan(Request { wanted, priority: :rate_length_energy, locks }, effort)
+  request = Request { wanted, priority: :rate_length_energy, locks }
+  Unit.compile(description).plan(setup(1, 0, 200), request, effort)
 }
 
 test "an allowed request comes back unchanged, with no effort" {
@@ -57,6 +58,33 @@ fn check_bindings(sample: samples.Sample, plan: Plan) {
   }
 }
 
+// Says whether changing each setting just once can lead from one setup to the other.
+fn has_direct_order(allowed: [Setup], from: Setup, to: Setup) -> Bool {
+  from == to or Setting.all.any(setting => {
+    next = from.changed(setting, to.get(setting))
+    next != from and allowed.has(next) and has_direct_order(allowed, next, to)
+  })
+}
+
+fn check_order(sample: samples.Sample, current: Setup, request: Request, plan: Plan) {
+  if has_direct_order(sample.allowed, current, plan.setup) {
+    expect plan.order?.size == Setting.all.count(one => current.get(one) != plan.setup.get(one))
+  }
+
+  changes = plan.order else return
+  var before = current
+  for change in changes {
+    setting = change.setting
+    (from, to, end) = (before.get(setting), change.setup.get(setting), plan.setup.get(setting))
+    expect sample.allowed.has(change.setup) and change.setup == before.changed(setting, to)
+    expect from < to <= end or end <= to < from
+    if request.locks.has(setting) { expect to == request.wanted.get(setting) }
+    before = change.setup
+  }
+
+  expect before == plan.setup
+}
+
 test "plans agree with the model" (seed: u32) {
   var rng = random.new(seed)
   sample = samples.random_sample(edit rng)
@@ -68,15 +96,22 @@ test "plans agree with the model" (seed: u32) {
   unit = Unit.compile(sample.description)
   for _ in 0..10 {
     request = samples.random_request(edit rng)
+    current = if rng.below(4) == 0 {
+      samples.random_setup(edit rng)
+    } else {
+      sample.allowed[rng.below(sample.allowed.size)]
+    }
+
     expect unit.broken_limits(request.wanted).is_empty() == sample.allowed.has(request.wanted)
 
     open = sample.allowed.filter(one => samples.keeps_locks(request, one))
     if samples.model_nearest(open, request.wanted, request.priority) is some(best) {
-      plan = unit.plan(request, Effort {})
+      plan = unit.plan(current, request, Effort {})
       expect plan.setup == best
       check_bindings(sample, plan)
+      check_order(sample, current, request, plan)
     } else {
-      expect unit.plan(request, Effort {}) fails :nothing_fits
+      expect unit.plan(current, request, Effort {}) fails :nothing_fits
     }
   }
 }

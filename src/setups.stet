@@ -27,6 +27,15 @@ pub data Span { low: i32, high: i32 } where low <= high
 
 pub fn Span.has(self, steps: i32) -> Bool { @low <= steps <= @high }
 
+// Returns the span that has these two ends, in either order.
+pub fn Span.between(a: i32, b: i32) -> Span { Span { low: min(a, b), high: max(a, b) } }
+
+// Returns the values that are in both spans, if there are any.
+pub fn Span.overlap(self, other: Span) -> Span? {
+  (low, high) = (max(@low, other.low), min(@high, other.high))
+  if low <= high { Span { low, high } } else { none }
+}
+
 // Returns the value in this span that's nearest to `steps`.
 pub fn Span.nearest_to(self, steps: i32) -> i32 { steps.clamp(@low, @high) }
 
@@ -43,6 +52,24 @@ pub fn Region.get(self, setting: Setting) -> Span {
 
 pub fn Region.has(self, setup: Setup) -> Bool {
   @rate.has(setup.rate) and @energy.has(setup.energy) and @length.has(setup.length)
+}
+
+// Returns the smallest region that has both setups.
+pub fn Region.between(a: Setup, b: Setup) -> Region {
+  Region {
+    rate: Span.between(a.rate, b.rate),
+    energy: Span.between(a.energy, b.energy),
+    length: Span.between(a.length, b.length),
+  }
+}
+
+// Returns the setups that are in both regions, if there are any.
+pub fn Region.overlap(self, other: Region) -> Region? {
+  Region {
+    rate: try @rate.overlap(other.rate),
+    energy: try @energy.overlap(other.energy),
+    length: try @length.overlap(other.length),
+  }
 }
 
 // Returns this region with one setting's span changed.
