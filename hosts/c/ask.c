@@ -1,0 +1,144 @@
+// Asks the library about one request, and prints the plan.
+#include "laser.h"
+#include <errno.h>
+#include <inttypes.h>
+#include <stdio.h>
+#include <stdlib.h>
+#include <string.h>
+
+// These are in the order of laser_Setting and laser_Priority.
+static const char *const settings[] = {"rate", "energy", "length"};
+static const char *const priorities[] = {
+  "rate,energy,length", "rate,length,energy", "energy,rate,length",
+  "energy,length,rate", "length,rate,energy", "length,energy,rate",
+};
+
+static int usage(void) {
+  fputs("usage: ask FILE CURRENT WANTED PRIORITY [LOCKED]...\n"
+        "as in: ask sample.unit 1000,40,250 420,300,250 rate,length,energy energy\n", stderr);
+  return 2;
+}
+
+// Reads "RATE,ENERGY,LENGTH".
+static bool parse_setup(const char *text, laser_Setup *setup) {
+  int32_t *values[] = {&setup->rate, &setup->energy, &setup->length};
+  for (int i = 0; i < 3; i++) {
+    char *end;
+    long long value = strtoll(text, &end, 10);
+    if (end == text || *end != (i < 2 ? ',' : '\0')) return false;
+    if (value < INT32_MIN || value > INT32_MAX) return false;
+    *values[i] = (int32_t)value;
+    text = end + 1;
+  }
+  return true;
+}
+
+static bool parse_priority(const char *text, laser_Priority *priority) {
+  for (*priority = 0; *priority < 6; ++*priority) {
+    if (strcmp(text, priorities[*priority]) == 0) return true;
+  }
+  return false;
+}
+
+static bool parse_lock(const char *text, laser_Locks *locks) {
+  if (strcmp(text, "rate") == 0) locks->rate = true;
+  else if (strcmp(text, "energy") == 0) locks->energy = true;
+  else if (strcmp(text, "length") == 0) locks->length = true;
+  else return false;
+  return true;
+}
+
+// Returns all of a file, which the caller frees, or NULL with errno set.
+static uint8_t *read_file(const char *path, size_t *size) {
+  FILE *file = fopen(path, "rb");
+  if (!file) return NULL;
+
+  uint8_t *bytes = NULL;
+  *size = 0;
+  for (size_t capacity = 4096; !feof(file) && !ferror(file); capacity *= 2) {
+    uint8_t *larger = realloc(bytes, capacity);
+    if (!larger) break;
+    bytes = larger;
+    *size += fread(bytes + *size, 1, capacity - *size, file);
+  }
+
+  int error = errno;
+  if (!feof(file)) {
+    free(bytes);
+    bytes = NULL;
+  }
+  fclose(file);
+  errno = error;
+  return bytes;
+}
+
+static void print_setup(laser_Setup setup) {
+  printf("rate %" PRId32 ", energy %" PRId32 ", length %" PRId32 "\n",
+         setup.rate, setup.energy, setup.length);
+}
+
+static void print_plan(const laser_Plan *plan) {
+  printf("nearest: ");
+  print_setup(plan->setup);
+
+  for (size_t i = 0; i < plan->bindings.size; i++) {
+    const laser_Binding *binding = &plan->bindings.data[i];
+    printf("%s can't go %s: %.*s\n", settings[binding->setting],
+           binding->direction == laser_Direction_up ? "up" : "down",
+           (int)binding->limit.size, binding->limit.data);
+  }
+
+  if (!plan->order.is_some) {
+    puts("no order of changes was found");
+    return;
+  }
+  for (size_t i = 0; i < plan->order.value.size; i++) {
+    const laser_Change *change = &plan->order.value.data[i];
+    printf("%zu. change %s: ", i + 1, settings[change->setting]);
+    print_setup(change->setup);
+  }
+}
+
+static int answer(const laser_Unit *unit, laser_Setup current, laser_Request request) {
+  laser_Effort effort = laser_default_effort();
+  laser_PlanOrRefusal plan = laser_Unit_plan(unit, &current, &request, &effort);
+  if (plan.kind == laser_PlanOrRefusal_failed) {
+    puts(plan.failed == laser_Refusal_nothing_fits ? "no allowed setup has the locked values"
+                                                   : "the search gave up");
+    return 1;
+  }
+
+  print_plan(&plan.ok);
+  laser_drop_Plan(&plan.ok);
+  return 0;
+}
+
+int main(int argc, char **argv) {
+  laser_Setup current;
+  laser_Request request = {0};
+  if (argc < 5 || !parse_setup(argv[2], &current) || !parse_setup(argv[3], &request.wanted) ||
+      !parse_priority(argv[4], &request.priority)) return usage();
+  for (int i = 5; i < argc; i++) {
+    if (!parse_lock(argv[i], &request.locks)) return usage();
+  }
+
+  size_t size;
+  uint8_t *description = read_file(argv[1], &size);
+  if (!description) {
+    perror(argv[1]);
+    return 2;
+  }
+
+  laser_UnitOrBadDescription unit = laser_Unit_compile((laser_Bytes){description, size});
+  free(description);
+  if (unit.kind == laser_UnitOrBadDescription_failed) {
+    fprintf(stderr, "%s:%" PRId64 ": %.*s\n", argv[1], unit.failed.line,
+            (int)unit.failed.message.size, unit.failed.message.data);
+    laser_drop_BadDescription(&unit.failed);
+    return 2;
+  }
+
+  int status = answer(&unit.ok, current, request);
+  laser_drop_Unit(&unit.ok);
+  return status;
+}

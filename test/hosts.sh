@@ -1,0 +1,47 @@
+#!/bin/sh
+# Builds the library for C, and runs its callers. It runs in the package's folder.
+set -eu
+
+stet build --lib c laser.stet -o dist/c
+
+build() {
+  cc -O2 -Wall -Wextra -iquote dist/c "hosts/c/$1.c" dist/c/laser_rt.c dist/c/liblaser.a \
+    -pthread -o "dist/$1"
+}
+
+# Runs the caller, and compares its status and output with the first argument and standard input.
+ask() {
+  expected=$1
+  shift
+  status=0
+  dist/ask "$@" >dist/ask.txt 2>&1 || status=$?
+  diff -u - dist/ask.txt
+  [ "$status" = "$expected" ]
+}
+
+build ask
+
+ask 0 hosts/c/sample.unit 1000,40,250 420,300,250 rate,length,energy energy <<END
+nearest: rate 133, energy 300, length 600
+rate can't go up: average power
+energy can't go up: average power
+energy can't go up: peak power
+length can't go down: peak power
+1. change rate: rate 133, energy 40, length 250
+2. change length: rate 133, energy 40, length 600
+3. change energy: rate 133, energy 300, length 600
+END
+
+ask 0 hosts/c/sample.unit 0,0,0 100,100,500 energy,rate,length <<END
+nearest: rate 100, energy 100, length 500
+no order of changes was found
+END
+
+ask 1 hosts/c/sample.unit 1000,40,250 420,10,250 rate,energy,length rate <<END
+no allowed setup has the locked values
+END
+
+printf 'rate 1..9\npower: rate * rate < 5\n' >dist/bad.unit
+ask 2 dist/bad.unit 1,1,1 1,1,1 rate,energy,length <<END
+dist/bad.unit:2: rate is multiplied by itself
+END
