@@ -45,3 +45,6 @@ printf 'rate 1..9\npower: rate * rate < 5\n' >dist/bad.unit
 ask 2 dist/bad.unit 1,1,1 1,1,1 rate,energy,length <<END
 dist/bad.unit:2: rate is multiplied by itself
 END
+
+build check
+dist/check

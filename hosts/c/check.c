@@ -1,0 +1,211 @@
+// Sends random requests to full-sized units from several threads at once, and checks each plan
+// against the same limits written in C. It also prints how long the plans took.
+#include "laser.h"
+#include <pthread.h>
+#include <stdio.h>
+#include <stdlib.h>
+#include <time.h>
+
+#define CHECK(condition) \
+  do { \
+    if (!(condition)) { \
+      fprintf(stderr, "check.c:%d: failed: %s\n", __LINE__, #condition); \
+      exit(1); \
+    } \
+  } while (0)
+
+enum { thread_count = 4, requests_per_thread = 250, table_rows = 200 };
+
+typedef __int128 Wide;
+
+// Each range runs from 1 to its value in `highest`.
+typedef struct {
+  const char *name;
+  laser_Setup highest;
+  const char *limits;
+  bool (*holds)(Wide rate, Wide energy, Wide length);
+} Model;
+
+// Steps are 1 Hz, 1 nJ and 1 fs.
+static const char fine_limits[] =
+  "average power: rate * energy <= 40_000_000_000\n"
+  "peak power: energy <= 500 * length\n"
+  "duty: rate * length <= 9_000_000_000\n"
+  "resonance: rate < 410_000 or rate > 430_000\n"
+  "compressor: if length < 300 and rate > 1_000_000 then energy <= 20_000\n";
+
+static bool fine_holds(Wide rate, Wide energy, Wide length) {
+  return rate * energy <= 40000000000 && energy <= 500 * length && rate * length <= 9000000000 &&
+         (rate < 410000 || rate > 430000) && !(length < 300 && rate > 1000000 && energy > 20000);
+}
+
+static const char window_limits[] =
+  "hot: rate * energy <= 40_000_000_000\n"
+  "cold: rate * energy >= 38_000_000_000\n"
+  "peak power: energy <= 500 * length\n";
+
+static bool window_holds(Wide rate, Wide energy, Wide length) {
+  return rate * energy <= 40000000000 && rate * energy >= 38000000000 && energy <= 500 * length;
+}
+
+static const char widest_limits[] =
+  "product: rate * energy * length <= 1_000_000_000 * rate * length + 1_000_000_000 * energy\n"
+  "sum: rate + energy + length <= 3_000_000_000\n"
+  "ratio: 3 * energy >= length\n";
+
+static bool widest_holds(Wide rate, Wide energy, Wide length) {
+  return rate * energy * length <= 1000000000 * (rate * length + energy) &&
+         rate + energy + length <= 3000000000 && 3 * energy >= length;
+}
+
+// A measured derating curve, with one limit for each row. main writes it.
+static char table_limits[table_rows * 100];
+
+static bool table_holds(Wide rate, Wide energy, Wide length) {
+  for (int row = 1; row <= table_rows; row++) {
+    if (rate > row * 9000 && energy > 400000 / row + 10 * length) return false;
+  }
+  return true;
+}
+
+static const Model models[] = {
+  {"fine steps", {2000000, 400000, 20000}, fine_limits, fine_holds},
+  {"narrow window", {2000000, 400000, 20000}, window_limits, window_holds},
+  {"widest ranges", {2000000000, 2000000000, 2000000000}, widest_limits, widest_holds},
+  {"200 limits", {2000000, 400000, 20000}, table_limits, table_holds},
+};
+
+static bool allows(const Model *model, laser_Setup setup) {
+  return 1 <= setup.rate && setup.rate <= model->highest.rate && 1 <= setup.energy &&
+         setup.energy <= model->highest.energy && 1 <= setup.length &&
+         setup.length <= model->highest.length && model->holds(setup.rate, setup.energy, setup.length);
+}
+
+static bool is_same(laser_Setup a, laser_Setup b) {
+  return a.rate == b.rate && a.energy == b.energy && a.length == b.length;
+}
+
+static bool keeps_locks(const laser_Request *request, laser_Setup setup) {
+  return (!request->locks.rate || setup.rate == request->wanted.rate) &&
+         (!request->locks.energy || setup.energy == request->wanted.energy) &&
+         (!request->locks.length || setup.length == request->wanted.length);
+}
+
+static void check_plan(const Model *model, laser_Setup current, const laser_Request *request,
+                       const laser_Plan *plan) {
+  CHECK(allows(model, plan->setup) && keeps_locks(request, plan->setup));
+  CHECK(is_same(plan->setup, request->wanted) == allows(model, request->wanted));
+  CHECK(is_same(plan->setup, request->wanted) || plan->bindings.size > 0);
+  if (!plan->order.is_some) return;
+
+  for (size_t i = 0; i < plan->order.value.size; i++) {
+    laser_Change change = plan->order.value.data[i];
+    if (change.setting == laser_Setting_rate) current.rate = change.setup.rate;
+    if (change.setting == laser_Setting_energy) current.energy = change.setup.energy;
+    if (change.setting == laser_Setting_length) current.length = change.setup.length;
+    CHECK(is_same(current, change.setup) && allows(model, current));
+  }
+  CHECK(is_same(current, plan->setup));
+}
+
+typedef struct {
+  const Model *model;
+  const laser_Unit *unit;
+  unsigned seed;
+  int plans, orders;
+  double total_ms, worst_ms;
+} Worker;
+
+// Half of these are small, and a few are over the range.
+static int32_t random_steps(Worker *worker, int32_t highest) {
+  int32_t steps = rand_r(&worker->seed) % (highest + highest / 20);
+  return rand_r(&worker->seed) % 2 ? steps : steps >> rand_r(&worker->seed) % 12;
+}
+
+static laser_Request random_request(Worker *worker) {
+  laser_Request request;
+  request.wanted.rate = random_steps(worker, worker->model->highest.rate);
+  request.wanted.energy = random_steps(worker, worker->model->highest.energy);
+  request.wanted.length = random_steps(worker, worker->model->highest.length);
+  request.priority = rand_r(&worker->seed) % 6;
+  request.locks.rate = rand_r(&worker->seed) % 6 == 0;
+  request.locks.energy = rand_r(&worker->seed) % 6 == 0;
+  request.locks.length = rand_r(&worker->seed) % 6 == 0;
+  return request;
+}
+
+static double thread_ms(void) {
+  struct timespec now;
+  clock_gettime(CLOCK_THREAD_CPUTIME_ID, &now);
+  return now.tv_sec * 1e3 + now.tv_nsec / 1e6;
+}
+
+// Each request starts from the answer to the one before.
+static void *work(void *argument) {
+  Worker *worker = argument;
+  laser_Effort effort = laser_default_effort();
+  laser_Setup current = {0, 0, 0};
+
+  for (int i = 0; i < requests_per_thread; i++) {
+    laser_Request request = random_request(worker);
+    double start = thread_ms();
+    laser_PlanOrRefusal plan = laser_Unit_plan(worker->unit, &current, &request, &effort);
+    double elapsed = thread_ms() - start;
+    worker->total_ms += elapsed;
+    if (elapsed > worker->worst_ms) worker->worst_ms = elapsed;
+
+    laser_TextList broken = laser_Unit_broken_limits(worker->unit, &request.wanted);
+    CHECK((broken.size == 0) == allows(worker->model, request.wanted));
+    laser_drop_TextList(&broken);
+
+    if (plan.kind == laser_PlanOrRefusal_failed) {
+      CHECK(plan.failed == laser_Refusal_nothing_fits && !allows(worker->model, request.wanted));
+      CHECK(!keeps_locks(&request, current) || !allows(worker->model, current));
+      continue;
+    }
+
+    check_plan(worker->model, current, &request, &plan.ok);
+    worker->plans++;
+    worker->orders += plan.ok.order.is_some;
+    current = plan.ok.setup;
+    laser_drop_Plan(&plan.ok);
+  }
+  return NULL;
+}
+
+static void check_model(const Model *model) {
+  char text[sizeof table_limits + 100];
+  int size = snprintf(text, sizeof text, "rate 1..%d\nenergy 1..%d\nlength 1..%d\n%s",
+                      model->highest.rate, model->highest.energy, model->highest.length, model->limits);
+  laser_UnitOrBadDescription unit = laser_Unit_compile((laser_Bytes){(uint8_t *)text, (size_t)size});
+  CHECK(unit.kind == laser_UnitOrBadDescription_ok);
+
+  pthread_t threads[thread_count];
+  Worker workers[thread_count], all = {0};
+  for (int i = 0; i < thread_count; i++) {
+    workers[i] = (Worker){.model = model, .unit = &unit.ok, .seed = i + 1};
+    CHECK(pthread_create(&threads[i], NULL, work, &workers[i]) == 0);
+  }
+  for (int i = 0; i < thread_count; i++) {
+    CHECK(pthread_join(threads[i], NULL) == 0);
+    all.plans += workers[i].plans;
+    all.orders += workers[i].orders;
+    all.total_ms += workers[i].total_ms;
+    if (workers[i].worst_ms > all.worst_ms) all.worst_ms = workers[i].worst_ms;
+  }
+
+  printf("%-14s %4d plans, %4d with an order, mean %.3f ms, worst %.1f ms\n", model->name, all.plans,
+         all.orders, all.total_ms / (thread_count * requests_per_thread), all.worst_ms);
+  CHECK(all.orders > thread_count * requests_per_thread / 2);
+  laser_drop_Unit(&unit.ok);
+}
+
+int main(void) {
+  char *end = table_limits;
+  for (int row = 1; row <= table_rows; row++) {
+    end += sprintf(end, "row %d: if rate > %d then energy <= %d + 10 * length\n", row, row * 9000,
+                   400000 / row);
+  }
+
+  for (size_t i = 0; i < sizeof models / sizeof *models; i++) check_model(&models[i]);
+}
