@@ -2,7 +2,7 @@
 
 import ./src/bindings { Binding }
 import ./src/descriptions { BadDescription }
-import ./src/limits { Envelope }
+import ./src/envelopes { Envelope }
 import ./src/orders { Change, Trip }
 import ./src/requests { Request }
 import ./src/setups { Setup }

@@ -1,6 +1,6 @@
 // Finds the limits that a setup is pressed against.
 
-import ./limits { Envelope }
+import ./envelopes { Envelope }
 import ./setups { Setting, Setup }
 
 pub table Direction | step: i32 {

@@ -1,7 +1,8 @@
 // Compiles a unit's description, which has a range or a limit on each line.
 
 import ./conditions
-import ./limits { Envelope, Limit }
+import ./envelopes { Envelope }
+import ./limits { Limit }
 import ./setups { Region, Setting, Span }
 import ./tokens { Mistake, Tokens }
 
@@ -36,7 +37,7 @@ pub fn compile(description: [u8]) -> Envelope fails BadDescription {
     length: draft.range(:length),
   }
 
-  Envelope { ranges, limits: draft.limits }
+  Envelope(ranges, draft.limits)
 }
 
 fn Draft.add_line(edit self, line: [u8]) {

@@ -41,6 +41,58 @@ pub fn Formula.value(self, setup: Setup) -> i128 {
   base + slope * rate
 }
 
+// A position in `factors`. Its bits 1, 2 and 4 say whether the term has rate, energy and length.
+pub type Term = Int where 0 <= it < 8
+
+pub fn Formula.factors(self) -> [Factor; 8] {
+  [
+    @constant,
+    @rate,
+    @energy,
+    @rate_energy,
+    @length,
+    @rate_length,
+    @energy_length,
+    @rate_energy_length,
+  ]
+}
+
+pub fn Formula.links_settings(self) -> Bool {
+  factors = @factors()
+  has_several_settings(term => factors[term] != 0)
+}
+
+// Says whether the chosen terms have more than one setting among them.
+pub fn has_several_settings(is_chosen: fn(Term) -> Bool) -> Bool {
+  var setting_bits = 0
+  for term in 1..8 {
+    if is_chosen(term) { setting_bits |= term }
+  }
+
+  setting_bits is not 0 | 1 | 2 | 4
+}
+
+// Returns `a * f + b * g`, or none if one of its factors would be too large.
+pub fn weighted_sum(a: Factor, f: Formula, b: Factor, g: Formula) -> Formula? {
+  Formula {
+    constant: try mix(a, f.constant, b, g.constant),
+    rate: try mix(a, f.rate, b, g.rate),
+    energy: try mix(a, f.energy, b, g.energy),
+    length: try mix(a, f.length, b, g.length),
+    rate_energy: try mix(a, f.rate_energy, b, g.rate_energy),
+    rate_length: try mix(a, f.rate_length, b, g.rate_length),
+    energy_length: try mix(a, f.energy_length, b, g.energy_length),
+    rate_energy_length: try TripleFactor.of(
+      try mix(a, f.rate_energy_length, b, g.rate_energy_length)
+    ),
+  }
+}
+
+fn mix(a: Factor, x: Factor, b: Factor, y: Factor) -> Factor? {
+  sum = i128(a) * x + i128(b) * y
+  if -max_factor <= sum <= max_factor { Int(sum) } else { none }
+}
+
 // Returns the most that one setting can change this formula's value within a region.
 pub fn Formula.swing(self, region: Region, setting: Setting) -> i128 {
   var most: i128 = 0

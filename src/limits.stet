@@ -1,7 +1,7 @@
-// Says which setups a unit allows.
+// One limit that links the settings.
 
 import ./formulas { Formula }
-import ./setups { Region, Setting, Setup }
+import ./setups { Region, Setup }
 
 // A limit holds when at least one of its alternatives comes to zero or less.
 pub data Limit { name: Text, alternatives: List<Formula> }
@@ -23,23 +23,4 @@ pub fn Limit.rules_out(self, region: Region) -> Bool {
   }
 
   @alternatives.all(formula => formula.is_positive_in(region))
-}
-
-// All that a unit's description says: each setting's range, and the limits that link them.
-pub data Envelope { ranges: Region, limits: List<Limit> }
-
-pub spec fn Envelope.allows(self, setup: Setup) -> Bool {
-  @ranges.rate.low <= setup.rate <= @ranges.rate.high
-    and @ranges.energy.low <= setup.energy <= @ranges.energy.high
-    and @ranges.length.low <= setup.length <= @ranges.length.high
-    and every limit in @limits { limit.is_satisfied(setup) }
-}
-
-// Names the limits that a setup breaks. A range goes by the name of its setting.
-pub fn Envelope.broken_by(self, setup: Setup) -> List<Text> {
-  claim result.is_empty() == @allows(setup)
-
-  outside = Setting.all.filter(setting => not @ranges.get(setting).has(setup.get(setting)))
-  broken = @limits.filter(limit => not limit.holds(setup))
-  outside.map(setting => "{setting.name}") + broken.map(limit => copy limit.name)
 }

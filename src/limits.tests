@@ -1,3 +1,4 @@
+import ./envelopes { Envelope }
 import ./setups { Span }
 
 fn sample() -> Envelope {
@@ -8,7 +9,7 @@ fn sample() -> Envelope {
     alternatives: [Formula { rate: 1, constant: -40 }, Formula { rate: -1, constant: 50 }],
   }
 
-  Envelope { ranges: Region { rate: span, energy: span, length: span }, limits: [power, band] }
+  Envelope(Region { rate: span, energy: span, length: span }, [power, band])
 }
 
 test "a setup that's exactly on a limit is allowed" {

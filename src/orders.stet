@@ -3,8 +3,8 @@
 // The settings take turns, and each moves as far toward its final value as the limits let it.
 // Usually that's all the way. Between two limits that are close together, it makes a staircase.
 
+import ./envelopes { Envelope }
 import ./goals { Goal, Priority }
-import ./limits { Envelope }
 import ./requests { Locks }
 import ./search
 import ./setups { Region, Setting, Setup }

@@ -1,7 +1,7 @@
 // Applies a customer's locks and priorities to the search.
 
+import ./envelopes { Envelope }
 import ./goals { Goal, Priority }
-import ./limits { Envelope }
 import ./search { Outcome }
 import ./setups { Region, Setting, Setup, Span }
 
@@ -24,7 +24,7 @@ pub fn Request.goal(self) -> Goal { Goal { wanted: @wanted, priority: @priority 
 // Finds the nearest allowed setup that has the locked values.
 pub fn Request.nearest(self, envelope: Envelope, max_splits: Int) -> Outcome {
   region = @open_region(envelope.ranges) else return :nothing_fits
-  search.nearest(envelope.limits, region, @goal(), max_splits)
+  search.nearest(envelope.search_limits, region, @goal(), max_splits)
 }
 
 // Returns the part of the ranges that has the locked values, or none if one is out of range.

@@ -44,18 +44,25 @@ fn offer(edit queue: Heap<Candidate>, limits: [Limit], goal: Goal, region: Regio
 }
 
 // Chooses the setting that has most effect on a limit that the setup breaks. Any choice would give
-// the same answer, but a poor one can cut the region up along the whole edge of a limit. For the
-// same reason the broken limits take turns, since it may be the others that rule the region out.
+// the same answer, but a poor one can cut the region up along the whole edge of a limit.
 fn setting_to_split(limits: [Limit], candidate: Candidate, setup: Setup) -> Setting {
   region = candidate.region
-  var broken = List<Int>()
-  for index, limit in limits {
-    if not limit.holds(setup) { broken.push(index) }
-  }
-
-  limit = limits[broken[candidate.depth % broken.size]]
+  limit = limits[limit_to_follow(limits, setup, candidate.depth)]
   formula = limit.alternatives.first_where(formula => not formula.is_positive_in(region))
     else panic("a region that's ruled out isn't queued")
 
   Setting.all.max_by(setting => formula.swing(region, setting)) else panic("there are settings")
+}
+
+// Returns the position of a limit that the setup breaks. One that links no settings goes first, as
+// a few splits settle it. The others take turns, since any of them may be what rules a region out.
+fn limit_to_follow(limits: [Limit], setup: Setup, depth: Int) -> Int {
+  var broken = List<Int>()
+  for index, limit in limits {
+    if limit.holds(setup) { continue }
+    if not limit.alternatives.any(formula => formula.links_settings()) { return index }
+    broken.push(index)
+  }
+
+  broken[depth % broken.size]
 }

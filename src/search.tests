@@ -10,7 +10,7 @@ const widest = "rate 1..2000000000\nenergy 1..2000000000\nlength 1..2000000000\n
 // The few splits that this allows make each test a test of speed too.
 fn search(limits: Str, wanted: Setup, priority: Priority) -> Outcome {
   envelope = descriptions.compile(widest + limits)
-  nearest(envelope.limits, envelope.ranges, Goal { wanted, priority }, 2000)
+  nearest(envelope.search_limits, envelope.ranges, Goal { wanted, priority }, 2000)
 }
 
 test "it finds what trying every setup finds" (seed: u32) {
@@ -20,7 +20,7 @@ test "it finds what trying every setup finds" (seed: u32) {
   for priority in Priority.all {
     wanted = samples.random_setup(edit rng)
     best = samples.model_nearest(sample.allowed, wanted, priority)
-    expect nearest(envelope.limits, envelope.ranges, Goal { wanted, priority }, 1000)
+    expect nearest(envelope.search_limits, envelope.ranges, Goal { wanted, priority }, 1000)
       == if best is some(expected) { :found(expected) } else { :nothing_fits }
   }
 }
@@ -59,6 +59,17 @@ test "the widest ranges take few splits" {
 test "a limit with a long edge doesn't hide the two that conflict" {
   limits = "edge: rate * energy <= 1000000000000\nlow: length < 777777\nhigh: length > 999999"
   expect search(limits, setup(9_000_000, 9_000_000, 5), :rate_energy_length) == :nothing_fits
+}
+
+test "two limits that meet along a curve take few splits" {
+  wanted = setup(1_000_000, 1_000_000, 2_000_000_000)
+  product =
+    "cold: rate * energy >= 1000000000000\nhot: rate * energy + 1000 * length <= 1500000000000"
+  expect search(product, wanted, :length_rate_energy)
+    == :found(setup(1_000_000, 1_000_000, 500_000_000))
+
+  sum = "low: rate + energy >= 9000000\nhigh: 2 * rate + 2 * energy + length <= 20000000"
+  expect search(sum, wanted, :length_rate_energy) == :found(setup(1_000_000, 8_000_000, 2_000_000))
 }
 
 test "it gives up when the limits amount to factoring a large number" {

@@ -1,0 +1,33 @@
+// Says which setups a unit allows.
+
+import ./implied
+import ./limits { Limit }
+import ./setups { Region, Setting, Setup }
+
+// All that a unit's description says: each setting's range, and the limits that link them.
+pub type Envelope {
+  pub readonly ranges: Region,
+  pub readonly limits: List<Limit>,
+  // The same limits, and some that follow from them and so shorten a search.
+  pub readonly search_limits: List<Limit>,
+}
+
+pub fn Envelope.new(ranges: Region, take limits: List<Limit>) -> Envelope {
+  Envelope { ranges, search_limits: limits + implied.find(limits), limits }
+}
+
+pub spec fn Envelope.allows(self, setup: Setup) -> Bool {
+  @ranges.rate.low <= setup.rate <= @ranges.rate.high
+    and @ranges.energy.low <= setup.energy <= @ranges.energy.high
+    and @ranges.length.low <= setup.length <= @ranges.length.high
+    and every limit in @limits { limit.is_satisfied(setup) }
+}
+
+// Names the limits that a setup breaks. A range goes by the name of its setting.
+pub fn Envelope.broken_by(self, setup: Setup) -> List<Text> {
+  claim result.is_empty() == @allows(setup)
+
+  outside = Setting.all.filter(setting => not @ranges.get(setting).has(setup.get(setting)))
+  broken = @limits.filter(limit => not limit.holds(setup))
+  outside.map(setting => "{setting.name}") + broken.map(limit => copy limit.name)
+}

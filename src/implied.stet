@@ -1,0 +1,40 @@
+// Works out limits that follow from pairs of others.
+//
+// The search rules a region out by one limit at a time. Where two limits meet along a whole curve,
+// as a floor and a ceiling on `rate * energy` can, it would have to follow that curve step by step.
+// Adding the two so that their shared terms cancel gives one limit that says where they meet.
+
+import ./formulas { Formula, has_several_settings, weighted_sum }
+import ./limits { Limit }
+
+pub fn find(limits: [Limit]) -> List<Limit> {
+  var found = List<Limit>()
+  for index, first in limits {
+    [f] = first.alternatives else continue
+    for second in limits[..index] {
+      [g] = second.alternatives else continue
+      for sum in useful_sums(f, g) { found.push(Limit { name: "", alternatives: [sum] }) }
+    }
+  }
+
+  found
+}
+
+fn useful_sums(f: Formula, g: Formula) -> List<Formula> {
+  var sums = List<Formula>()
+  for term in 1..8 {
+    (a, b) = (f.factors()[term], g.factors()[term])
+    if a.sign() * b.sign() >= 0 { continue }
+
+    divisor = a.abs().gcd(b.abs())
+    sum = weighted_sum(b.abs() / divisor, f, a.abs() / divisor, g) else continue
+    if cancels_several_settings(f, sum) { sums.push_unique(sum) }
+  }
+
+  sums
+}
+
+// Almost any two limits can cancel one setting, and all those sums would only slow the search.
+fn cancels_several_settings(before: Formula, after: Formula) -> Bool {
+  has_several_settings(term => before.factors()[term] != 0 and after.factors()[term] == 0)
+}
