@@ -19,10 +19,28 @@ pub spec fn fits(limits: [Limit], region: Region, setup: Setup) -> Bool {
 
 // Gives up if it would have to split more than `max_splits` regions.
 pub fn nearest(limits: [Limit], region: Region, goal: Goal, max_splits: Int) -> Outcome {
+  claim if result is :found(best) { fits(limits, region, best) }
+  claim if fits(limits, region, goal.wanted) { result == :found(goal.wanted) }
+  claim every setup: Setup {
+    if fits(limits, region, setup) {
+      result is not :nothing_fits
+        and if result is :found(best) { goal.rank(best) <= goal.rank(setup) }
+    }
+  }
+
   var queue = Heap<Candidate>(), splits = 0
   offer(edit queue, limits, goal, region, 0)
 
   loop {
+    invariant is_heap(queue.items(), is_nearer)
+    invariant every queued in queue.items() {
+      is_ranked(queued, goal) and region.contains(queued.region)
+    }
+
+    invariant every other: Setup {
+      if fits(limits, region, other) { covers(queue.items(), other) }
+    }
+
     candidate = queue.pop(is_nearer) else return :nothing_fits
     setup = goal.nearest_in(candidate.region)
     if limits.all(limit => limit.holds(setup)) { return :found(setup) }
@@ -35,10 +53,29 @@ pub fn nearest(limits: [Limit], region: Region, goal: Goal, max_splits: Int) -> 
   }
 }
 
+spec fn is_ranked(candidate: Candidate, goal: Goal) -> Bool {
+  candidate.rank == goal.rank(goal.nearest_in(candidate.region))
+}
+
+spec fn covers(candidates: [Candidate], setup: Setup) -> Bool {
+  any candidate in candidates { candidate.region.has(setup) }
+}
+
 fn is_nearer(a: Candidate, b: Candidate) -> Bool { a.rank < b.rank }
 
 // Queues a region, unless some limit rules it out.
 fn offer(edit queue: Heap<Candidate>, limits: [Limit], goal: Goal, region: Region, depth: Int) {
+  claim if is_heap((old queue).items(), is_nearer) { is_heap(queue.items(), is_nearer) }
+  claim every queued in queue.items() {
+    (old queue).items().has(queued) or (queued.region == region and is_ranked(queued, goal))
+  }
+
+  claim every setup: Setup {
+    if covers((old queue).items(), setup) or fits(limits, region, setup) {
+      covers(queue.items(), setup)
+    }
+  }
+
   if limits.any(limit => limit.rules_out(region)) { return }
   queue.push(Candidate { region, rank: goal.rank(goal.nearest_in(region)), depth }, is_nearer)
 }

@@ -54,6 +54,15 @@ pub fn Region.has(self, setup: Setup) -> Bool {
   @rate.has(setup.rate) and @energy.has(setup.energy) and @length.has(setup.length)
 }
 
+pub spec fn Region.contains(self, other: Region) -> Bool {
+  @rate.low <= other.rate.low
+    and other.rate.high <= @rate.high
+    and @energy.low <= other.energy.low
+    and other.energy.high <= @energy.high
+    and @length.low <= other.length.low
+    and other.length.high <= @length.high
+}
+
 // Returns the smallest region that has both setups.
 pub fn Region.between(a: Setup, b: Setup) -> Region {
   Region {
