@@ -5,7 +5,7 @@ import ./src/descriptions { BadDescription }
 import ./src/envelopes { Envelope }
 import ./src/orders { Change, Trip }
 import ./src/requests { Request }
-import ./src/setups { Setup }
+import ./src/setups { Setting, Setup }
 
 // One laser's compiled limits. It never changes, so threads may share it.
 pub type Unit { envelope: Envelope }
@@ -52,10 +52,39 @@ export fn Unit.compile(description: [u8]) -> Unit fails BadDescription {
 
 // Names the limits that a setup breaks, so it's empty if the setup is allowed. A range goes by the
 // name of its setting.
-export fn Unit.broken_limits(self, setup: Setup) -> List<Text> { @envelope.broken_by(setup) }
+export fn Unit.broken_limits(self, setup: Setup) -> List<Text> {
+  claim result.is_empty() == @envelope.allows(setup)
+
+  @envelope.broken_by(setup)
+}
 
 // Answers a request for a laser that's now at `current`, which only affects the order.
 export fn Unit.plan(self, current: Setup, request: Request, effort: Effort) -> Plan fails Refusal {
+  // The setup satisfies all the limits, and has the locked values.
+  claim if succeeds {
+    @envelope.allows(result.setup) and request.is_kept_by(result.setup)
+  }
+
+  // A request that's allowed comes back unchanged.
+  claim if @envelope.allows(request.wanted) { succeeds and result.setup == request.wanted }
+
+  // No allowed setup with the locked values is nearer, and none exists if nothing fits.
+  claim every other: Setup {
+    if @envelope.allows(other) and request.is_kept_by(other) {
+      if succeeds { not request.goal().prefers(other, result.setup) } else { fails :out_of_effort }
+    }
+  }
+
+  // Whatever the priorities, no value is further from the request than the other two make it.
+  claim every setting: Setting {
+    every steps: i32 {
+      if succeeds and @envelope.allows(result.setup.changed(setting, steps)) {
+        request.goal().distance(result.setup, setting)
+          <= request.goal().distance(result.setup.changed(setting, steps), setting)
+      }
+    }
+  }
+
   setup = match request.nearest(@envelope, effort.max_splits) {
     :found(nearest) => nearest
     :nothing_fits => fail Refusal.nothing_fits

@@ -1,7 +1,7 @@
 // Says which setups a unit allows.
 
 import ./implied
-import ./limits { Limit }
+import ./limits { Limit, satisfies_all }
 import ./setups { Region, Setting, Setup }
 
 // All that a unit's description says: each setting's range, and the limits that link them.
@@ -11,6 +11,9 @@ pub type Envelope {
   // The same limits, and some that follow from them and so shorten a search.
   pub readonly search_limits: List<Limit>,
 }
+  claim every setup: Setup {
+    satisfies_all(@search_limits, setup) == satisfies_all(@limits, setup)
+  }
 
 pub fn Envelope.new(ranges: Region, take limits: List<Limit>) -> Envelope {
   Envelope { ranges, search_limits: limits + implied.find(limits), limits }
@@ -20,7 +23,7 @@ pub spec fn Envelope.allows(self, setup: Setup) -> Bool {
   @ranges.rate.low <= setup.rate <= @ranges.rate.high
     and @ranges.energy.low <= setup.energy <= @ranges.energy.high
     and @ranges.length.low <= setup.length <= @ranges.length.high
-    and every limit in @limits { limit.is_satisfied(setup) }
+    and satisfies_all(@limits, setup)
 }
 
 // Names the limits that a setup breaks. A range goes by the name of its setting.

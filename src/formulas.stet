@@ -32,6 +32,10 @@ pub spec fn Formula.exact(self, rate: Int, energy: Int, length: Int) -> Int {
     + @rate_energy_length * rate * energy * length
 }
 
+pub spec fn Formula.is_met(self, setup: Setup) -> Bool {
+  @exact(setup.rate, setup.energy, setup.length) <= 0
+}
+
 pub fn Formula.value(self, setup: Setup) -> i128 {
   claim result == @exact(setup.rate, setup.energy, setup.length)
 
@@ -74,6 +78,12 @@ pub fn has_several_settings(is_chosen: fn(Term) -> Bool) -> Bool {
 
 // Returns `a * f + b * g`, or none if one of its factors would be too large.
 pub fn weighted_sum(a: Factor, f: Formula, b: Factor, g: Formula) -> Formula? {
+  claim every setup: Setup {
+    if result is some(sum) and a >= 0 and b >= 0 and f.is_met(setup) and g.is_met(setup) {
+      sum.is_met(setup)
+    }
+  }
+
   Formula {
     constant: try mix(a, f.constant, b, g.constant),
     rate: try mix(a, f.rate, b, g.rate),
@@ -108,7 +118,7 @@ pub fn Formula.swing(self, region: Region, setting: Setting) -> i128 {
 // in a region is therefore at a corner.
 pub fn Formula.is_positive_in(self, region: Region) -> Bool {
   claim every setup: Setup {
-    if result and region.has(setup) { @exact(setup.rate, setup.energy, setup.length) > 0 }
+    if result and region.has(setup) { not @is_met(setup) }
   } by {
     corners_decide(self, region, setup)
   }

@@ -34,6 +34,21 @@ fn Goal.miss(self, setup: Setup, setting: Setting) -> Int {
   (Int(setup.get(setting)) - @wanted.get(setting)).abs()
 }
 
+pub spec fn Goal.distance(self, setup: Setup, setting: Setting) -> Int {
+  max(setup.get(setting) - @wanted.get(setting), @wanted.get(setting) - setup.get(setting))
+}
+
+// The setting that matters most decides, unless it's equally near in both. Then the next one does.
+pub spec fn Goal.prefers(self, a: Setup, b: Setup) -> Bool {
+  if @distance(a, @priority.first) != @distance(b, @priority.first) {
+    @distance(a, @priority.first) < @distance(b, @priority.first)
+  } else if @distance(a, @priority.second) != @distance(b, @priority.second) {
+    @distance(a, @priority.second) < @distance(b, @priority.second)
+  } else {
+    @distance(a, @priority.third) < @distance(b, @priority.third)
+  }
+}
+
 // Returns the region's nearest setup, whatever the limits say about it.
 pub fn Goal.nearest_in(self, region: Region) -> Setup {
   claim region.has(result)

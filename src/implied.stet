@@ -5,9 +5,14 @@
 // Adding the two so that their shared terms cancel gives one limit that says where they meet.
 
 import ./formulas { Formula, has_several_settings, weighted_sum }
-import ./limits { Limit }
+import ./limits { Limit, satisfies_all }
+import ./setups { Setup }
 
 pub fn find(limits: [Limit]) -> List<Limit> {
+  claim every setup: Setup {
+    if satisfies_all(limits, setup) { satisfies_all(result, setup) }
+  }
+
   var found = List<Limit>()
   for index, first in limits {
     [f] = first.alternatives else continue
@@ -21,6 +26,12 @@ pub fn find(limits: [Limit]) -> List<Limit> {
 }
 
 fn useful_sums(f: Formula, g: Formula) -> List<Formula> {
+  claim every setup: Setup {
+    if f.is_met(setup) and g.is_met(setup) {
+      every sum in result { sum.is_met(setup) }
+    }
+  }
+
   var sums = List<Formula>()
   for term in 1..8 {
     (a, b) = (f.factors()[term], g.factors()[term])

@@ -7,7 +7,11 @@ import ./setups { Region, Setup }
 pub data Limit { name: Text, alternatives: List<Formula> }
 
 pub spec fn Limit.is_satisfied(self, setup: Setup) -> Bool {
-  any formula in @alternatives { formula.exact(setup.rate, setup.energy, setup.length) <= 0 }
+  any formula in @alternatives { formula.is_met(setup) }
+}
+
+pub spec fn satisfies_all(limits: [Limit], setup: Setup) -> Bool {
+  every limit in limits { limit.is_satisfied(setup) }
 }
 
 pub fn Limit.holds(self, setup: Setup) -> Bool {

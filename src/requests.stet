@@ -21,8 +21,22 @@ pub data Request { wanted: Setup, priority: Priority, locks: Locks = Locks {} }
 
 pub fn Request.goal(self) -> Goal { Goal { wanted: @wanted, priority: @priority } }
 
+pub spec fn Request.is_kept_by(self, setup: Setup) -> Bool {
+  (not @locks.rate or setup.rate == @wanted.rate)
+    and (not @locks.energy or setup.energy == @wanted.energy)
+    and (not @locks.length or setup.length == @wanted.length)
+}
+
 // Finds the nearest allowed setup that has the locked values.
 pub fn Request.nearest(self, envelope: Envelope, max_splits: Int) -> Outcome {
+  claim if result is :found(best) { envelope.allows(best) and @is_kept_by(best) }
+  claim if envelope.allows(@wanted) { result == :found(@wanted) }
+  claim every setup: Setup {
+    if envelope.allows(setup) and @is_kept_by(setup) {
+      result is not :nothing_fits and if result is :found(best) { not @goal().prefers(setup, best) }
+    }
+  }
+
   region = @open_region(envelope.ranges) else return :nothing_fits
   search.nearest(envelope.search_limits, region, @goal(), max_splits)
 }

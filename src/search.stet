@@ -5,7 +5,7 @@
 // if some limit rules all of it out.
 
 import ./goals { Goal, Rank }
-import ./limits { Limit }
+import ./limits { Limit, satisfies_all }
 import ./setups { Region, Setting, Setup }
 
 pub type Outcome = found(Setup) | nothing_fits | gave_up
@@ -14,7 +14,7 @@ pub type Outcome = found(Setup) | nothing_fits | gave_up
 data Candidate { region: Region, rank: Rank, depth: Int }
 
 pub spec fn fits(limits: [Limit], region: Region, setup: Setup) -> Bool {
-  region.has(setup) and every limit in limits { limit.is_satisfied(setup) }
+  region.has(setup) and satisfies_all(limits, setup)
 }
 
 // Gives up if it would have to split more than `max_splits` regions.
