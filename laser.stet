@@ -85,6 +85,20 @@ export fn Unit.plan(self, current: Setup, request: Request, effort: Effort) -> P
     }
   }
 
+  // Each setup along the way satisfies all the limits, and the changes lead to the answer.
+  claim if succeeds and result.order is some(changes) {
+    Trip { start: current, end: result.setup, locks: request.locks }.is_made_by(@envelope, changes)
+      and every change in changes { @envelope.allows(change.setup) }
+  }
+
+  // A value that falls short of the request has a limit in its way.
+  claim every setting: Setting {
+    if succeeds and result.setup.get(setting) != request.wanted.get(setting) {
+      is_below = result.setup.get(setting) < request.wanted.get(setting)
+      bindings.stops(result.bindings, setting, if is_below { :up } else { :down })
+    }
+  }
+
   setup = match request.nearest(@envelope, effort.max_splits) {
     :found(nearest) => nearest
     :nothing_fits => fail Refusal.nothing_fits

@@ -12,16 +12,39 @@ pub table Direction | step: i32 {
 // the name of its setting.
 pub data Binding { limit: Text, setting: Setting, direction: Direction }
 
+pub spec fn stops(bindings: [Binding], setting: Setting, direction: Direction) -> Bool {
+  any binding in bindings {
+    binding.setting == setting and binding.direction == direction
+  }
+}
+
 pub fn find(envelope: Envelope, setup: Setup) -> List<Binding> {
-  var bindings = List<Binding>()
-  for setting in Setting.all {
-    for direction in Direction.all {
-      neighbor = setup.changed(setting, setup.get(setting) + direction.step)
-      for limit in envelope.broken_by(neighbor) {
-        bindings.push(Binding { limit, setting, direction })
-      }
+  claim every setting: Setting {
+    every direction: Direction {
+      stops(result, setting, direction) == not envelope.allows(neighbor(setup, setting, direction))
     }
   }
 
-  bindings
+  Setting.all.flat_map(setting => {
+    find_toward(envelope, setup, setting, :down) + find_toward(envelope, setup, setting, :up)
+  })
+}
+
+fn find_toward(
+  envelope: Envelope,
+  setup: Setup,
+  setting: Setting,
+  direction: Direction,
+) -> List<Binding> {
+  claim result.is_empty() == envelope.allows(neighbor(setup, setting, direction))
+  claim every binding in result {
+    binding.setting == setting and binding.direction == direction
+  }
+
+  broken = envelope.broken_by(neighbor(setup, setting, direction))
+  broken.map(limit => Binding { limit, setting, direction })
+}
+
+fn neighbor(setup: Setup, setting: Setting, direction: Direction) -> Setup {
+  setup.changed(setting, setup.get(setting) + direction.step)
 }

@@ -15,8 +15,40 @@ pub data Change { setting: Setting, setup: Setup }
 // `start` needn't be allowed, since the laser is already there.
 pub data Trip { start: Setup, end: Setup, locks: Locks }
 
+// Returns the setup that the laser has after some changes.
+pub spec fn Trip.after(self, changes: [Change]) -> Setup {
+  if changes.size == 0 { @start } else { changes[changes.size - 1].setup }
+}
+
+// The change moves just its own setting, toward the end and not past it, to an allowed setup. Each
+// locked setting then has either its first value or its last.
+pub spec fn Trip.permits(self, envelope: Envelope, from: Setup, change: Change) -> Bool {
+  Change { setting, setup } = change
+  (before, now, end) = (from.get(setting), setup.get(setting), @end.get(setting))
+  envelope.allows(setup)
+    and setup == from.changed(setting, now)
+    and (before < now <= end or end <= now < before)
+    and @respects_locks(setup)
+}
+
+pub spec fn Trip.respects_locks(self, setup: Setup) -> Bool {
+  (not @locks.rate or setup.rate == @start.rate or setup.rate == @end.rate)
+    and (not @locks.energy or setup.energy == @start.energy or setup.energy == @end.energy)
+    and (not @locks.length or setup.length == @start.length or setup.length == @end.length)
+}
+
+pub spec fn Trip.permits_all(self, envelope: Envelope, changes: [Change]) -> Bool {
+  every i in 0..changes.size { @permits(envelope, @after(changes[..i]), changes[i]) }
+}
+
+pub spec fn Trip.is_made_by(self, envelope: Envelope, changes: [Change]) -> Bool {
+  @permits_all(envelope, changes) and @after(changes) == @end
+}
+
 // Tries each way of taking turns, and returns the first that needs fewest changes.
 pub fn find(envelope: Envelope, trip: Trip, max_changes: Int, max_splits: Int) -> List<Change>? {
+  claim if result is some(changes) { trip.is_made_by(envelope, changes) }
+
   var best: List<Change>? = none, most = max_changes
   for turns in Priority.all {
     if take_turns(envelope, trip, turns, most, max_splits) is some(changes) {
@@ -35,10 +67,18 @@ fn take_turns(
   max_changes: Int,
   max_splits: Int,
 ) -> List<Change>? {
+  claim if result is some(changes) { trip.is_made_by(envelope, changes) }
+
   var changes = List<Change>(), setup = trip.start
   while setup != trip.end {
+    invariant setup == trip.after(changes) and trip.respects_locks(setup)
+    invariant trip.permits_all(envelope, changes)
+
     size_before = changes.size
     for setting in [turns.first, turns.second, turns.third] {
+      invariant setup == trip.after(changes) and trip.respects_locks(setup)
+      invariant trip.permits_all(envelope, changes)
+
       setup = advance(envelope, trip, setup, setting, max_splits) else continue
       changes.push(Change { setting, setup })
     }
@@ -57,6 +97,10 @@ fn advance(
   setting: Setting,
   max_splits: Int,
 ) -> Setup? {
+  claim if result is some(setup) and trip.respects_locks(from) {
+    trip.permits(envelope, from, Change { setting, setup })
+  }
+
   to = from.changed(setting, trip.end.get(setting))
   if to == from { return none }
 
