@@ -1,5 +1,8 @@
 // Turns a customer's request into the nearest setup that a pulsed laser's limits allow.
 
+// A panic would abort the control program.
+must only panic explicitly
+
 import ./src/bindings { Binding }
 import ./src/descriptions { BadDescription }
 import ./src/envelopes { Envelope }

@@ -19,6 +19,8 @@ pub spec fn stops(bindings: [Binding], setting: Setting, direction: Direction) -
 }
 
 pub fn find(envelope: Envelope, setup: Setup) -> List<Binding> {
+  proved require envelope.ranges.has(setup)
+
   claim every setting: Setting {
     every direction: Direction {
       stops(result, setting, direction) == not envelope.allows(neighbor(setup, setting, direction))
@@ -36,6 +38,8 @@ fn find_toward(
   setting: Setting,
   direction: Direction,
 ) -> List<Binding> {
+  proved require envelope.ranges.has(setup)
+
   claim result.is_empty() == envelope.allows(neighbor(setup, setting, direction))
   claim every binding in result {
     binding.setting == setting and binding.direction == direction
@@ -46,5 +50,7 @@ fn find_toward(
 }
 
 fn neighbor(setup: Setup, setting: Setting, direction: Direction) -> Setup {
+  require i32.min_value() < setup.get(setting) < i32.max_value()
+
   setup.changed(setting, setup.get(setting) + direction.step)
 }

@@ -1,7 +1,7 @@
 // Compiles a unit's description, which has a range or a limit on each line.
 
 import ./conditions
-import ./envelopes { Envelope }
+import ./envelopes { Envelope, Range, max_steps }
 import ./limits { Limit }
 import ./setups { Region, Setting, Span }
 import ./tokens { Mistake, Tokens }
@@ -9,12 +9,9 @@ import ./tokens { Mistake, Tokens }
 // Why a description was refused. Lines count from 1, and 0 means the description as a whole.
 pub data BadDescription { line: Int, message: Text }
 
-// A step beyond the highest value still has to fit in an i32.
-const max_steps = 2_000_000_000
-
 // What the lines so far have said.
 type Draft {
-  ranges: Map<Setting, Span> = Map(),
+  ranges: Map<Setting, Range> = Map(),
   names: Set<Text> = Set(),
   limits: List<Limit> = [],
 }
@@ -82,6 +79,6 @@ fn Draft.add_range(edit self, text: Str) {
   @ranges[setting] = Span { low: i32(low), high: i32(high) }
 }
 
-fn Draft.range(self, setting: Setting) -> Span {
+fn Draft.range(self, setting: Setting) -> Range {
   @ranges.get(setting) else fail BadDescription { line: 0, message: "{setting.name} has no range" }
 }

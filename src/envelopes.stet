@@ -2,11 +2,19 @@
 
 import ./implied
 import ./limits { Limit, satisfies_all }
-import ./setups { Region, Setting, Setup }
+import ./setups { Region, Setting, Setup, Span }
+
+// A step beyond either end of a range still has to fit in an i32.
+pub const max_steps = 2_000_000_000
+
+pub type Range = Span where 0 <= it.low and it.high <= max_steps
+
+pub type Ranges = Region
+  where [it.rate, it.energy, it.length].all(span => 0 <= span.low and span.high <= max_steps)
 
 // All that a unit's description says: each setting's range, and the limits that link them.
 pub type Envelope {
-  pub readonly ranges: Region,
+  pub readonly ranges: Ranges,
   pub readonly limits: List<Limit>,
   // The same limits, and some that follow from them and so shorten a search.
   pub readonly search_limits: List<Limit>,
@@ -15,7 +23,7 @@ pub type Envelope {
     satisfies_all(@search_limits, setup) == satisfies_all(@limits, setup)
   }
 
-pub fn Envelope.new(ranges: Region, take limits: List<Limit>) -> Envelope {
+pub fn Envelope.new(ranges: Ranges, take limits: List<Limit>) -> Envelope {
   Envelope { ranges, search_limits: limits + implied.find(limits), limits }
 }
 

@@ -46,7 +46,7 @@ pub spec fn Trip.is_made_by(self, envelope: Envelope, changes: [Change]) -> Bool
 }
 
 // Tries each way of taking turns, and returns the first that needs fewest changes.
-pub fn find(envelope: Envelope, trip: Trip, max_changes: Int, max_splits: Int) -> List<Change>? {
+pub fn find(envelope: Envelope, trip: Trip, max_changes: Int, max_splits: u32) -> List<Change>? {
   claim if result is some(changes) { trip.is_made_by(envelope, changes) }
 
   var best: List<Change>? = none, most = max_changes
@@ -65,7 +65,7 @@ fn take_turns(
   trip: Trip,
   turns: Priority,
   max_changes: Int,
-  max_splits: Int,
+  max_splits: u32,
 ) -> List<Change>? {
   claim if result is some(changes) { trip.is_made_by(envelope, changes) }
 
@@ -95,7 +95,7 @@ fn advance(
   trip: Trip,
   from: Setup,
   setting: Setting,
-  max_splits: Int,
+  max_splits: u32,
 ) -> Setup? {
   claim if result is some(setup) and trip.respects_locks(from) {
     trip.permits(envelope, from, Change { setting, setup })

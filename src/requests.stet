@@ -28,7 +28,7 @@ pub spec fn Request.is_kept_by(self, setup: Setup) -> Bool {
 }
 
 // Finds the nearest allowed setup that has the locked values.
-pub fn Request.nearest(self, envelope: Envelope, max_splits: Int) -> Outcome {
+pub fn Request.nearest(self, envelope: Envelope, max_splits: u32) -> Outcome {
   claim if result is :found(best) { envelope.allows(best) and @is_kept_by(best) }
   claim if envelope.allows(@wanted) { result == :found(@wanted) }
   claim every setup: Setup {

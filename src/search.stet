@@ -11,14 +11,14 @@ import ./setups { Region, Setting, Setup }
 pub type Outcome = found(Setup) | nothing_fits | gave_up
 
 // `rank` is that of the region's nearest setup, and `depth` counts the splits that made it.
-data Candidate { region: Region, rank: Rank, depth: Int }
+data Candidate { region: Region, rank: Rank, depth: Size }
 
 pub spec fn fits(limits: [Limit], region: Region, setup: Setup) -> Bool {
   region.has(setup) and satisfies_all(limits, setup)
 }
 
 // Gives up if it would have to split more than `max_splits` regions.
-pub fn nearest(limits: [Limit], region: Region, goal: Goal, max_splits: Int) -> Outcome {
+pub fn nearest(limits: [Limit], region: Region, goal: Goal, max_splits: u32) -> Outcome {
   claim if result is :found(best) { fits(limits, region, best) }
   claim if fits(limits, region, goal.wanted) { result == :found(goal.wanted) }
   claim every setup: Setup {
@@ -33,6 +33,7 @@ pub fn nearest(limits: [Limit], region: Region, goal: Goal, max_splits: Int) -> 
 
   loop {
     invariant is_heap(queue.items(), is_nearer)
+    invariant every queued in queue.items() { queued.depth <= splits }
     invariant every queued in queue.items() {
       is_ranked(queued, goal) and region.contains(queued.region)
     }
@@ -64,10 +65,11 @@ spec fn covers(candidates: [Candidate], setup: Setup) -> Bool {
 fn is_nearer(a: Candidate, b: Candidate) -> Bool { a.rank < b.rank }
 
 // Queues a region, unless some limit rules it out.
-fn offer(edit queue: Heap<Candidate>, limits: [Limit], goal: Goal, region: Region, depth: Int) {
+fn offer(edit queue: Heap<Candidate>, limits: [Limit], goal: Goal, region: Region, depth: Size) {
   claim if is_heap((old queue).items(), is_nearer) { is_heap(queue.items(), is_nearer) }
   claim every queued in queue.items() {
-    (old queue).items().has(queued) or (queued.region == region and is_ranked(queued, goal))
+    (old queue).items().has(queued)
+      or (queued.region == region and queued.depth == depth and is_ranked(queued, goal))
   }
 
   claim every setup: Setup {
@@ -83,17 +85,23 @@ fn offer(edit queue: Heap<Candidate>, limits: [Limit], goal: Goal, region: Regio
 // Chooses the setting that has most effect on a limit that the setup breaks. Any choice would give
 // the same answer, but a poor one can cut the region up along the whole edge of a limit.
 fn setting_to_split(limits: [Limit], candidate: Candidate, setup: Setup) -> Setting {
+  proved require not satisfies_all(limits, setup)
+
   region = candidate.region
   limit = limits[limit_to_follow(limits, setup, candidate.depth)]
   formula = limit.alternatives.first_where(formula => not formula.is_positive_in(region))
     else panic("a region that's ruled out isn't queued")
 
-  Setting.all.max_by(setting => formula.swing(region, setting)) else panic("there are settings")
+  wide = Setting.all.filter(setting => region.get(setting).low < region.get(setting).high)
+  wide.max_by(setting => formula.swing(region, setting))
+    else panic("a region of one setup that breaks a limit is ruled out")
 }
 
 // Returns the position of a limit that the setup breaks. One that links no settings goes first, as
 // a few splits settle it. The others take turns, since any of them may be what rules a region out.
-fn limit_to_follow(limits: [Limit], setup: Setup, depth: Int) -> Int {
+fn limit_to_follow(limits: [Limit], setup: Setup, depth: Size) -> Int {
+  proved require not satisfies_all(limits, setup)
+
   var broken = List<Int>()
   for index, limit in limits {
     if limit.holds(setup) { continue }
