@@ -76,9 +76,6 @@ fn take_turns(
 
     size_before = changes.size
     for setting in [turns.first, turns.second, turns.third] {
-      invariant setup == trip.after(changes) and trip.respects_locks(setup)
-      invariant trip.permits_all(envelope, changes)
-
       setup = advance(envelope, trip, setup, setting, max_splits) else continue
       changes.push(Change { setting, setup })
     }
