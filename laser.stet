@@ -94,6 +94,8 @@ export fn Unit.plan(self, current: Setup, request: Request, effort: Effort) -> P
       and every change in changes { @envelope.allows(change.setup) }
   }
 
+  claim if succeeds { result.bindings == bindings.find(@envelope, result.setup) }
+
   // A value that falls short of the request has a limit in its way.
   claim every setting: Setting {
     if succeeds and result.setup.get(setting) != request.wanted.get(setting) {

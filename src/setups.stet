@@ -6,6 +6,8 @@ pub type Setting = rate | energy | length
 pub data Setup { rate: i32, energy: i32, length: i32 }
 
 pub fn Setup.get(self, setting: Setting) -> i32 {
+  claim result == [@rate, @energy, @length][Int(setting)]
+
   match setting {
     :rate => @rate
     :energy => @energy
@@ -15,6 +17,10 @@ pub fn Setup.get(self, setting: Setting) -> i32 {
 
 // Returns this setup with one setting changed.
 pub fn Setup.changed(self, setting: Setting, steps: i32) -> Setup {
+  claim every other: Setting {
+    result.get(other) == if other == setting { steps } else { @get(other) }
+  }
+
   match setting {
     :rate => Setup { ..self, rate: steps }
     :energy => Setup { ..self, energy: steps }
