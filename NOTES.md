@@ -21,3 +21,19 @@ SPEC.md leaves these open. Each has the answer that the library gives today.
 5. I'm only told that nothing fits when nothing does.
 6. An order changes one setting at a time, never overshoots, and ends at the setup that I was given.
 7. If I don't get what I asked for, I'm told of a limit that's in the way.
+
+## Other rules
+- If two setups are equally near in all three settings, the one with lower values wins, starting
+  from the setting that matters most.
+- Bindings are listed for any answer at a limit's edge, even an unchanged or a locked value. They
+  come in the order rate, energy, length, with down before up.
+- A range goes by its setting's name, so no limit may have that name.
+- The current setup affects only the order. It needn't be allowed, but then there's only an order
+  if the first change reaches an allowed setup.
+- A locked setting that isn't yet at its value goes there in one change.
+- Of the orders that are found, one with the fewest changes is returned. Priorities play no part.
+- An empty order means that the laser is already there. An order that would have more than
+  `max_changes` changes, 1,000 by default, counts as not found.
+- A description that allows no setup is refused, unless the search gives up before it can tell.
+- A description is UTF-8, apart from its comments. It may have a byte order mark, and CR LF.
+- A mistake in the description as a whole, such as a missing range, is reported as line 0.

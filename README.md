@@ -1,3 +1,116 @@
 # Nearest allowed laser settings
-A library for C programs. It compiles a pulsed laser's coupled limits, and turns a customer's
-request into the nearest allowed setup and an order for changing the settings.
+A library for control programs in C. It compiles the limits that link a pulsed laser's rate, energy
+and length. Given a customer's request, it returns the nearest allowed setup, the limits that bind
+there and, when it finds one, an order for changing the settings. It never touches the hardware.
+
+## Try it
+    stet release laser.stet --lib c -o dist/c
+    cc -O2 -iquote dist/c hosts/c/ask.c dist/c/laser_rt.c dist/c/liblaser.a -pthread -o dist/ask
+    dist/ask hosts/c/sample.unit 1000,40,250 420,300,250 rate,length,energy energy
+
+The arguments are the unit's description, its current rate, energy and length, the wanted ones, the
+settings from most to least important, and any that are locked.
+
+    nearest: rate 133, energy 300, length 600
+    rate can't go up: average power
+    energy can't go up: average power
+    energy can't go up: peak power
+    length can't go down: peak power
+    1. change rate: rate 133, energy 40, length 250
+    2. change length: rate 133, energy 40, length 600
+    3. change energy: rate 133, energy 300, length 600
+
+## Describing a unit
+    # One step is 1 kHz of rate, 1 µJ of energy, or 1 fs of length.
+    rate 1..2000
+    energy 0..400
+    length 190..20000
+
+    average power: rate * energy <= 40_000
+    peak power: 2 * energy <= length
+    resonance: rate < 410 or rate > 430
+    compressor: if length < 300 and rate > 1000 then energy <= 20
+
+- Each setting needs a range, which includes both ends and lies within 0..2,000,000,000.
+- A limit is a unique name, a colon, and comparisons (`<`, `<=`, `>`, `>=`) joined by `or`. It may
+  begin with `if`, comparisons joined by `and`, and `then`.
+- Each side of a comparison adds and subtracts products of whole numbers and settings. A product
+  can't have a setting twice. There's no division, so write `energy / length <= 0.5` as
+  `2 * energy <= length`.
+- To keep the arithmetic exact, numbers may come to 10^18, and the factor of
+  `rate * energy * length` to 10^9.
+
+## Calling it
+```c
+#include "laser.h"
+#include <stdio.h>
+#include <string.h>
+
+int main(void) {
+  const char *text = "rate 1..2000\nenergy 0..400\nlength 190..20000\npower: rate * energy <= 40000";
+  laser_UnitOrBadDescription unit = laser_Unit_compile((laser_Bytes){(const uint8_t *)text, strlen(text)});
+  if (unit.kind == laser_UnitOrBadDescription_failed) {
+    laser_drop_BadDescription(&unit.failed);  // It has a line and a message.
+    return 1;
+  }
+
+  laser_Setup current = {.rate = 1000, .energy = 40, .length = 250};
+  laser_Request request = {
+    .wanted = {.rate = 500, .energy = 100, .length = 250},
+    .priority = laser_Priority_rate_energy_length,
+    .locks = {.energy = true},
+  };
+  laser_Effort effort = laser_default_effort();
+
+  laser_PlanOrRefusal plan = laser_Unit_plan(&unit.ok, &current, &request, &effort);
+  if (plan.kind == laser_PlanOrRefusal_ok) {
+    if (!plan.ok.order.is_some) puts("There's no known way to get there.");
+    for (size_t i = 0; plan.ok.order.is_some && i < plan.ok.order.value.size; i++) {
+      laser_Setup next = plan.ok.order.value.data[i].setup;
+      printf("%d %d %d\n", next.rate, next.energy, next.length);  // 400 40 250, then 400 100 250
+    }
+    laser_drop_Plan(&plan.ok);
+  }
+  laser_drop_Unit(&unit.ok);
+}
+```
+- **Nearest** means that the most important setting is as close as it can be, then the second, and
+  then the third. A lock outranks them all.
+- **A limit binds** if moving one setting of the answer by one step would break it.
+- **An order** lists the setup after each change. It changes each setting once if that's possible,
+  and otherwise tries a staircase of smaller changes. **Each change is a jump:** the values that it
+  skips aren't checked, and may lie in a band that a limit with `or` or `if` forbids.
+- **A refusal** is `nothing_fits` if no allowed setup has the locked values, or `out_of_effort` if
+  the search reached `effort.max_splits`. That has only been seen with very fine steps and limits
+  that leave a sliver between them. A higher `max_splits` may then find the answer.
+- `laser_Unit_broken_limits` names the limits that any setup breaks, such as a refused request.
+- Text that the library returns has a size, and no zero byte after it. Threads may share a unit.
+  A `priority` that isn't one of the six aborts the process, as does running out of memory.
+
+With steps of 1 Hz and 1 nJ and five limits, a plan takes about 0.05 ms. With 200 limits it takes
+about 1 ms, and the slowest of a thousand took under 50 ms.
+
+## What's proved
+For every compiled unit and every request:
+- The answer, and each setup along the way, is within the ranges and satisfies all the limits.
+- A request that's allowed comes back unchanged.
+- The answer has the locked values. Along the way, a locked setting only ever has its current value
+  or the locked one.
+- No allowed setup with the locked values is nearer, and `nothing_fits` means that there's none.
+- An order changes one setting at a time, toward its final value and never past it, and ends at
+  the answer.
+- A binding is listed for a setting and a direction just when one step that way isn't allowed. So
+  each value that falls short of the request has one.
+- The list of broken limits is empty just when a setup is allowed.
+- No arithmetic overflows, and no index is out of range.
+
+## What's only tested
+- That the compiled limits mean what the description's text says, and that a description is
+  refused when it should be.
+- That bindings and broken limits have the right names, and that a tie goes to the lower value.
+- That an order is found whenever changing each setting once would work, and that staircases are.
+- That calls finish, and that the default effort is enough for units of a realistic size.
+
+The tests compare the library with trying every setup of small random units, and test/hosts.sh runs
+full-sized units from C on several threads. Two assumptions of the search are checked at run time,
+and would abort the process if they were wrong.
