@@ -27,26 +27,36 @@ pub fn find(envelope: Envelope, setup: Setup) -> List<Binding> {
     }
   }
 
-  Setting.all.flat_map(setting => {
-    find_toward(envelope, setup, setting, :down) + find_toward(envelope, setup, setting, :up)
-  })
+  var bindings = List<Binding>()
+  for setting in Setting.all {
+    add_stops(edit bindings, envelope, setup, setting, :down)
+    add_stops(edit bindings, envelope, setup, setting, :up)
+  }
+
+  bindings
 }
 
-fn find_toward(
+// Adds a binding for each limit that one step would break.
+fn add_stops(
+  edit bindings: List<Binding>,
   envelope: Envelope,
   setup: Setup,
   setting: Setting,
   direction: Direction,
-) -> List<Binding> {
+) {
   proved require envelope.ranges.has(setup)
 
-  claim result.is_empty() == envelope.allows(neighbor(setup, setting, direction))
-  claim every binding in result {
-    binding.setting == setting and binding.direction == direction
+  spec is_stopped = not envelope.allows(neighbor(setup, setting, direction))
+  claim every other: Setting {
+    every way: Direction {
+      stops(bindings, other, way)
+        == (stops(old bindings, other, way)
+          or (is_stopped and other == setting and way == direction))
+    }
   }
 
   broken = envelope.broken_by(neighbor(setup, setting, direction))
-  broken.map(limit => Binding { limit, setting, direction })
+  bindings.append(broken.map(limit => Binding { limit, setting, direction }))
 }
 
 fn neighbor(setup: Setup, setting: Setting, direction: Direction) -> Setup {
