@@ -71,7 +71,8 @@ export fn Unit.plan(self, current: Setup, request: Request, effort: Effort) -> P
   // A request that's allowed comes back unchanged.
   claim if @envelope.allows(request.wanted) { succeeds and result.setup == request.wanted }
 
-  // No allowed setup with the locked values is nearer, and none exists if nothing fits.
+  // No allowed setup with the locked values is nearer, or as near and lower. None exists if nothing
+  // fits.
   claim every other: Setup {
     if @envelope.allows(other) and request.is_kept_by(other) {
       if succeeds { not request.goal().prefers(other, result.setup) } else { fails :out_of_effort }

@@ -19,6 +19,10 @@ pub data Goal { wanted: Setup, priority: Priority }
 pub type Rank = (Int, Int, Int, i32, i32, i32)
 
 pub fn Goal.rank(self, setup: Setup) -> Rank {
+  claim (result.0, result.1, result.2) == @distances(setup)
+  claim (Int(result.3), Int(result.4), Int(result.5))
+    == @by_priority(setup.rate, setup.energy, setup.length)
+
   (first, second, third) = (@priority.first, @priority.second, @priority.third)
   (
     @miss(setup, first),
@@ -38,14 +42,26 @@ pub spec fn Goal.distance(self, setup: Setup, setting: Setting) -> Int {
   max(setup.get(setting) - @wanted.get(setting), @wanted.get(setting) - setup.get(setting))
 }
 
-// The setting that matters most decides, unless it's equally near in both. Then the next one does.
+// Says whether `a` is a better answer than `b`. The setting that matters most decides, unless it's
+// equally near in both, and then the next one does. If all three tie, the lower values win.
 pub spec fn Goal.prefers(self, a: Setup, b: Setup) -> Bool {
-  if @distance(a, @priority.first) != @distance(b, @priority.first) {
-    @distance(a, @priority.first) < @distance(b, @priority.first)
-  } else if @distance(a, @priority.second) != @distance(b, @priority.second) {
-    @distance(a, @priority.second) < @distance(b, @priority.second)
-  } else {
-    @distance(a, @priority.third) < @distance(b, @priority.third)
+  if @distances(a) != @distances(b) { return @distances(a) < @distances(b) }
+  @by_priority(a.rate, a.energy, a.length) < @by_priority(b.rate, b.energy, b.length)
+}
+
+spec fn Goal.distances(self, setup: Setup) -> (Int, Int, Int) {
+  @by_priority(@distance(setup, :rate), @distance(setup, :energy), @distance(setup, :length))
+}
+
+// This goes by the priority's name and not by its columns, so that a slip in the table is caught.
+spec fn Goal.by_priority(self, rate: Int, energy: Int, length: Int) -> (Int, Int, Int) {
+  match @priority {
+    :rate_energy_length => (rate, energy, length)
+    :rate_length_energy => (rate, length, energy)
+    :energy_rate_length => (energy, rate, length)
+    :energy_length_rate => (energy, length, rate)
+    :length_rate_energy => (length, rate, energy)
+    :length_energy_rate => (length, energy, rate)
   }
 }
 
@@ -53,7 +69,7 @@ pub spec fn Goal.prefers(self, a: Setup, b: Setup) -> Bool {
 pub fn Goal.nearest_in(self, region: Region) -> Setup {
   claim region.has(result)
   claim every setup: Setup {
-    if region.has(setup) { @rank(result) <= @rank(setup) }
+    if region.has(setup) { not @prefers(setup, result) }
   }
 
   Setup {

@@ -19,7 +19,7 @@ pub fn Locks.has(self, setting: Setting) -> Bool {
 // What a customer asks for. The wanted values may be any numbers, even outside the unit's ranges.
 pub data Request { wanted: Setup, priority: Priority, locks: Locks = Locks {} }
 
-pub fn Request.goal(self) -> Goal { Goal { wanted: @wanted, priority: @priority } }
+pub spec fn Request.goal(self) -> Goal { Goal { wanted: @wanted, priority: @priority } }
 
 pub spec fn Request.is_kept_by(self, setup: Setup) -> Bool {
   (not @locks.rate or setup.rate == @wanted.rate)
@@ -38,7 +38,8 @@ pub fn Request.nearest(self, envelope: Envelope, max_splits: u32) -> Outcome {
   }
 
   region = @open_region(envelope.ranges) else return :nothing_fits
-  search.nearest(envelope.search_limits, region, @goal(), max_splits)
+  goal = Goal { wanted: @wanted, priority: @priority }
+  search.nearest(envelope.search_limits, region, goal, max_splits)
 }
 
 // Returns the part of the ranges that has the locked values, or none if one is out of range.

@@ -23,8 +23,7 @@ pub fn nearest(limits: [Limit], region: Region, goal: Goal, max_splits: u32) -> 
   claim if fits(limits, region, goal.wanted) { result == :found(goal.wanted) }
   claim every setup: Setup {
     if fits(limits, region, setup) {
-      result is not :nothing_fits
-        and if result is :found(best) { goal.rank(best) <= goal.rank(setup) }
+      result is not :nothing_fits and if result is :found(best) { not goal.prefers(setup, best) }
     }
   }
 

@@ -8,9 +8,9 @@ fn setup(rate: i32, energy: i32, length: i32) -> Setup { Setup { rate, energy, l
 const widest = "rate 1..2000000000\nenergy 1..2000000000\nlength 1..2000000000\n"
 
 // The few splits that this allows make each test a test of speed too.
-fn search(limits: Str, wanted: Setup, priority: Priority) -> Outcome {
+fn search(limits: Str, wanted: Setup, priority: Priority, max_splits: u32 = 2000) -> Outcome {
   envelope = descriptions.compile(widest + limits)
-  nearest(envelope.search_limits, envelope.ranges, Goal { wanted, priority }, 2000)
+  nearest(envelope.search_limits, envelope.ranges, Goal { wanted, priority }, max_splits)
 }
 
 test "it finds what trying every setup finds" (seed: u32) {
@@ -36,6 +36,22 @@ test "a tie goes to the settings that matter less, and then to the lower value" 
   expect search(band, setup(45, 9, 9), :rate_energy_length) == :found(setup(40, 9, 9))
   expect search(band + "low: if rate < 45 then length < 9", setup(45, 9, 9), :rate_energy_length)
     == :found(setup(50, 9, 9))
+}
+
+test "a tie in all three settings goes to the lower value of the one that matters most" {
+  // The nearest setups each have two settings at 50 and the other at 40, or all three at 50.
+  limits = """
+    a: rate <= 40 or rate >= 50
+    b: energy <= 40 or energy >= 50
+    c: length <= 40 or length >= 50
+    d: rate + energy + length >= 140
+    """
+
+  // A band in each setting takes about 31 splits, and those of the three may multiply.
+  priority = each(Priority.all)
+  outcome = search(limits, setup(45, 45, 45), priority, max_splits: 51_200)
+  expect outcome is :found(best)
+    and priority.name.split('_').map(name => samples.value_of(best, name)) == [40, 50, 50]
 }
 
 test "the widest ranges take few splits" {

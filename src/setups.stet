@@ -31,7 +31,11 @@ pub fn Setup.changed(self, setting: Setting, steps: i32) -> Setup {
 // The values from `low` to `high`, including both.
 pub data Span { low: i32, high: i32 } where low <= high
 
-pub fn Span.has(self, steps: i32) -> Bool { @low <= steps <= @high }
+pub fn Span.has(self, steps: i32) -> Bool {
+  claim result == not (steps < @low or steps > @high)
+
+  @low <= steps <= @high
+}
 
 // Returns the span that has these two ends, in either order.
 pub fn Span.between(a: i32, b: i32) -> Span { Span { low: min(a, b), high: max(a, b) } }
