@@ -57,6 +57,7 @@ export fn Unit.compile(description: [u8]) -> Unit fails BadDescription {
 // name of its setting.
 export fn Unit.broken_limits(self, setup: Setup) -> List<Text> {
   claim result.is_empty() == @envelope.allows(setup)
+  claim every name: Text { result.has(name) == @envelope.is_broken(name, setup) }
 
   @envelope.broken_by(setup)
 }
@@ -93,6 +94,13 @@ export fn Unit.plan(self, current: Setup, request: Request, effort: Effort) -> P
   claim if succeeds and result.order is some(changes) {
     Trip { start: current, end: result.setup, locks: request.locks }.is_made_by(@envelope, changes)
       and every change in changes { @envelope.allows(change.setup) }
+  }
+
+  // Each limit that one step would break is listed for that step, and no other is.
+  claim every binding: Binding {
+    if succeeds {
+      result.bindings.has(binding) == binding.applies(@envelope, result.setup)
+    }
   }
 
   claim if succeeds { result.bindings == bindings.find(@envelope, result.setup) }

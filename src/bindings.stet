@@ -18,12 +18,30 @@ pub spec fn stops(bindings: [Binding], setting: Setting, direction: Direction) -
   }
 }
 
+// Says whether what a binding says is true of a setup.
+pub spec fn Binding.applies(self, envelope: Envelope, setup: Setup) -> Bool {
+  require envelope.ranges.has(setup)
+
+  envelope.is_broken(@limit, after_step(setup, @setting, @direction))
+}
+
+spec fn after_step(setup: Setup, setting: Setting, direction: Direction) -> Setup {
+  require i32.min_value() < setup.get(setting) < i32.max_value()
+
+  match direction {
+    :down => setup.changed(setting, setup.get(setting) - 1)
+    :up => setup.changed(setting, setup.get(setting) + 1)
+  }
+}
+
 pub fn find(envelope: Envelope, setup: Setup) -> List<Binding> {
   proved require envelope.ranges.has(setup)
 
+  claim every binding: Binding { result.has(binding) == binding.applies(envelope, setup) }
   claim every setting: Setting {
     every direction: Direction {
-      stops(result, setting, direction) == not envelope.allows(neighbor(setup, setting, direction))
+      stops(result, setting, direction)
+        == not envelope.allows(after_step(setup, setting, direction))
     }
   }
 
@@ -46,7 +64,13 @@ fn add_stops(
 ) {
   proved require envelope.ranges.has(setup)
 
-  spec is_stopped = not envelope.allows(neighbor(setup, setting, direction))
+  claim every binding: Binding {
+    is_this_step = binding.setting == setting and binding.direction == direction
+    bindings.has(binding)
+      == ((old bindings).has(binding) or (is_this_step and binding.applies(envelope, setup)))
+  }
+
+  spec is_stopped = not envelope.allows(after_step(setup, setting, direction))
   claim every other: Setting {
     every way: Direction {
       stops(bindings, other, way)

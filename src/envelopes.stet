@@ -34,9 +34,19 @@ pub spec fn Envelope.allows(self, setup: Setup) -> Bool {
     and satisfies_all(@limits, setup)
 }
 
-// Names the limits that a setup breaks. A range goes by the name of its setting.
+// Says whether a setup breaks the limit that has this name. A range goes by the name of its
+// setting.
+pub spec fn Envelope.is_broken(self, name: [u8], setup: Setup) -> Bool {
+  (name == "rate" and not @ranges.rate.low <= setup.rate <= @ranges.rate.high)
+    or (name == "energy" and not @ranges.energy.low <= setup.energy <= @ranges.energy.high)
+    or (name == "length" and not @ranges.length.low <= setup.length <= @ranges.length.high)
+    or any limit in @limits { limit.name == name and not limit.is_satisfied(setup) }
+}
+
+// Names the limits that a setup breaks, with the ranges first.
 pub fn Envelope.broken_by(self, setup: Setup) -> List<Text> {
   claim result.is_empty() == @allows(setup)
+  claim every name: Text { result.has(name) == @is_broken(name, setup) }
 
   outside = Setting.all.filter(setting => not @ranges.get(setting).has(setup.get(setting)))
   broken = @limits.filter(limit => not limit.holds(setup))
