@@ -1,3 +1,5 @@
+import random
+import ./drawn
 import ./setups { Setup }
 
 fn is_true(text: Str, setup: Setup) -> Bool {
@@ -30,6 +32,27 @@ test "a condition means what the same arithmetic does" (rate: Few, energy: Few, 
   expect is_true("if rate > 2 then energy <= 3", setup) == (rate <= 2 or energy <= 3)
   expect is_true("if rate >= 2 and length < 4 then energy < 2 or energy > 4", setup)
     == (rate < 2 or length >= 4 or energy < 2 or energy > 4)
+}
+
+test "a drawn condition means what its arithmetic does, at its edge and far away" (seed: u32) {
+  var rng = random.new(seed)
+  for _ in 0..10 {
+    (edge, far) = (random_setup(edit rng), random_setup(edit rng))
+    condition = drawn.random_condition(edit rng, [edge])
+    for setup in [edge, far] {
+      for setting in Setting.all {
+        for step in -1..=1 {
+          moved = setup.changed(setting, i32(setup.get(setting) + step))
+          expect is_true(condition.text, moved) == condition.is_true(moved)
+        }
+      }
+    }
+  }
+}
+
+fn random_setup(edit rng: random.Rng) -> Setup {
+  values = List.filled_by(3, _ => i32(rng.below(drawn.pick(edit rng, [9, 9000, 2_000_000_001]))))
+  Setup { rate: values[0], energy: values[1], length: values[2] }
 }
 
 test refusal {
