@@ -48,14 +48,17 @@ test "limits that contradict each other are refused" {
   }
 }
 
-fn check_bindings(sample: samples.Sample, plan: Plan) {
-  for setting in Setting.all {
+fn model_bindings(sample: samples.Sample, answer: Setup) -> List<Binding> {
+  var expected = List<Binding>()
+  for setting in [Setting.rate, :energy, :length] {
     for (direction, step) in [(Direction.down, -1), (Direction.up, 1)] {
-      neighbor = plan.setup.changed(setting, i32(plan.setup.get(setting) + step))
-      is_bound = plan.bindings.any(one => one.setting == setting and one.direction == direction)
-      expect is_bound == not sample.allowed.has(neighbor)
+      for limit in sample.broken_by(answer.changed(setting, i32(answer.get(setting) + step))) {
+        expected.push(Binding { limit, setting, direction })
+      }
     }
   }
+
+  expected
 }
 
 // Says whether changing each setting just once can lead from one setup to the other.
@@ -95,20 +98,20 @@ test "plans agree with the model" (seed: u32) {
 
   unit = Unit.compile(sample.description)
   for _ in 0..10 {
-    request = samples.random_request(edit rng)
+    request = sample.random_request(edit rng)
     current = if rng.below(4) == 0 {
-      samples.random_setup(edit rng)
+      sample.random_setup(edit rng)
     } else {
       sample.allowed[rng.below(sample.allowed.size)]
     }
 
-    expect unit.broken_limits(request.wanted).is_empty() == sample.allowed.has(request.wanted)
+    expect unit.broken_limits(request.wanted) == sample.broken_by(request.wanted)
 
     open = sample.allowed.filter(one => samples.keeps_locks(request, one))
     if samples.model_nearest(open, request.wanted, request.priority) is some(best) {
       plan = unit.plan(current, request, Effort {})
       expect plan.setup == best
-      check_bindings(sample, plan)
+      expect plan.bindings == model_bindings(sample, best)
       check_order(sample, current, request, plan)
     } else {
       expect unit.plan(current, request, Effort {}) fails :nothing_fits

@@ -1,91 +1,97 @@
-// Small random units, and a slow model of what they allow that calls none of the library's code.
+// Random units with few setups, and a slow model of what they allow that calls none of the
+// library's code.
 
 import random
+import ./drawn { Condition, pick, setting_names, value_of }
 import ./goals { Priority }
 import ./requests { Locks, Request }
 import ./setups { Setup }
 
-// Every range lies within 0..=top.
+// Every range lies within this many steps above the unit's origin.
 const top = 7
 
 // `allowed` lists every setup that the description allows.
-pub data Sample { description: Text, allowed: List<Setup> }
+pub type Sample {
+  pub readonly description: Text,
+  pub readonly allowed: List<Setup> = [],
+  origin: Setup,
+  ranges: List<Range>,
+  limits: List<Limit>,
+}
 
-// Says that the terms add up to no more than the bound. A term is a factor and some settings.
-data Inequality { terms: List<(Int, Text)>, bound: Int }
+data Range { name: Text, low: Int, high: Int }
+data Limit { name: Text, condition: Condition }
 
-const products: List<Text> = [
-  "rate",
-  "energy",
-  "length",
-  "rate * energy",
-  "length * rate",
-  "energy * length",
-  "rate * energy * length",
-]
+pub fn Sample.broken_by(self, setup: Setup) -> List<Text> {
+  outside = @ranges.filter(range => not range.low <= value_of(setup, range.name) <= range.high)
+  broken = @limits.filter(limit => not limit.condition.is_true(setup))
+  outside.map(range => copy range.name) + broken.map(limit => copy limit.name)
+}
 
-pub fn value_of(setup: Setup, name: Str) -> Int {
-  match name {
-    "rate" => setup.rate
-    "energy" => setup.energy
-    "length" => setup.length
-    else => panic("no such setting")
+fn moved(setup: Setup, rate: Int, energy: Int, length: Int) -> Setup {
+  Setup {
+    rate: i32(setup.rate + rate),
+    energy: i32(setup.energy + energy),
+    length: i32(setup.length + length),
   }
 }
 
-fn total(terms: [(Int, Text)], setup: Setup) -> Int {
-  terms.sum(((factor, product)) => {
-    var value = factor
-    for name in product.split('*') { value *= value_of(setup, name.trim()) }
-    value
-  })
-}
-
 // This is sometimes a step outside all the ranges.
-pub fn random_setup(edit rng: random.Rng) -> Setup {
-  [rate, energy, length] = List.filled_by(3, _ => i32(rng.below(top + 3) - 1)) else panic("three")
-  Setup { rate, energy, length }
+fn random_setup_near(edit rng: random.Rng, origin: Setup) -> Setup {
+  moved(origin, rng.below(top + 3) - 1, rng.below(top + 3) - 1, rng.below(top + 3) - 1)
 }
 
-// Its edge passes through a random setup, so that it usually allows some and forbids others.
-fn random_inequality(edit rng: random.Rng) -> Inequality {
-  count = 1 + rng.below(3)
-  terms = List.filled_by(count, _ => (rng.below(9) - 4, copy products[rng.below(products.size)]))
-  Inequality { bound: total(terms, random_setup(edit rng)) + rng.below(4), terms }
+pub fn Sample.random_setup(self, edit rng: random.Rng) -> Setup {
+  random_setup_near(edit rng, @origin)
 }
 
-fn Inequality.written(self) -> Text {
-  terms = @terms.map(((factor, product)) => {
-    "{if factor < 0 { "-" } else { "+" }} {factor.abs()} * {product}"
-  })
+// Half of the units start at zero, and the others may reach the highest value that a range can
+// have.
+fn random_origin(edit rng: random.Rng) -> Setup {
+  if rng.below(2) == 0 { return Setup { rate: 0, energy: 0, length: 0 } }
 
-  "0 {terms.join(" ")} <= {@bound}"
+  starts: [i32; 4] = [0, 1000, 1_000_000, 2_000_000_000 - top]
+  Setup {
+    rate: pick(edit rng, starts),
+    energy: pick(edit rng, starts),
+    length: pick(edit rng, starts),
+  }
 }
 
 pub fn random_sample(edit rng: random.Rng) -> Sample {
-  var description = "", allowed = List<Setup>()
+  origin = random_origin(edit rng)
+  ranges = setting_names.map(name => {
+    start = value_of(origin, name)
+    Range { name, low: start + rng.below(3), high: start + top - rng.below(3) }
+  })
+
+  limits = List.filled_by(1 + rng.below(6), index => {
+    near = List.filled_by(6, _ => random_setup_near(edit rng, origin))
+    Limit { name: "limit {index}", condition: drawn.random_condition(edit rng, near) }
+  })
+
+  var sample = Sample { description: written(edit rng, ranges, limits), origin, ranges, limits }
   for rate in 0..=top {
     for energy in 0..=top {
       for length in 0..=top {
-        allowed.push(Setup { rate: i32(rate), energy: i32(energy), length: i32(length) })
+        setup = moved(origin, rate, energy, length)
+        if sample.broken_by(setup).is_empty() { sample.allowed.push(setup) }
       }
     }
   }
 
-  for name in ["rate", "energy", "length"] {
-    (low, high) = (rng.below(3), top - rng.below(3))
-    description.add("{name} {low}..{high}\n")
-    allowed.retain(setup => low <= value_of(setup, name) <= high)
+  sample
+}
+
+// Puts the ranges anywhere among the limits, and adds comments and blank lines.
+fn written(edit rng: random.Rng, ranges: [Range], limits: [Limit]) -> Text {
+  var lines = limits.map(limit => "{limit.name}: {limit.condition.text}")
+  for range in ranges {
+    lines.insert(rng.below(lines.size + 1), "{range.name} {range.low}..{range.high}")
   }
 
-  for index in 0..1 + rng.below(4) {
-    count = 1 + rng.below(2)
-    alternatives = List.filled_by(count, _ => random_inequality(edit rng))
-    description.add("limit {index}: {alternatives.map(one => one.written()).join(" or ")}\n")
-    allowed.retain(setup => alternatives.any(one => total(one.terms, setup) <= one.bound))
-  }
-
-  Sample { description, allowed }
+  endings = ["\n", "\n", "\r\n", "\n\n  ", " # or rate < 0\n", "\n# old: rate < 0\n"]
+  lines.map(line => line + pick(edit rng, endings)).join("")
 }
 
 // Keeps the setups that are closest in each setting in turn, and then the lowest of those.
@@ -100,9 +106,9 @@ pub fn model_nearest(setups: [Setup], wanted: Setup, priority: Priority) -> Setu
   best.min_by(setup => names.map(name => value_of(setup, name)))
 }
 
-pub fn random_request(edit rng: random.Rng) -> Request {
+pub fn Sample.random_request(self, edit rng: random.Rng) -> Request {
   Request {
-    wanted: random_setup(edit rng),
+    wanted: @random_setup(edit rng),
     priority: Priority.all[rng.below(6)],
     locks: Locks { rate: rng.below(4) == 0, energy: rng.below(4) == 0, length: rng.below(4) == 0 },
   }

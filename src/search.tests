@@ -1,5 +1,6 @@
 import random
 import ./descriptions
+import ./drawn
 import ./goals { Priority }
 import ./samples
 
@@ -18,7 +19,7 @@ test "it finds what trying every setup finds" (seed: u32) {
   sample = samples.random_sample(edit rng)
   envelope = descriptions.compile(sample.description)
   for priority in Priority.all {
-    wanted = samples.random_setup(edit rng)
+    wanted = sample.random_setup(edit rng)
     best = samples.model_nearest(sample.allowed, wanted, priority)
     expect nearest(envelope.search_limits, envelope.ranges, Goal { wanted, priority }, 1000)
       == if best is some(expected) { :found(expected) } else { :nothing_fits }
@@ -51,7 +52,7 @@ test "a tie in all three settings goes to the lower value of the one that matter
   priority = each(Priority.all)
   outcome = search(limits, setup(45, 45, 45), priority, max_splits: 51_200)
   expect outcome is :found(best)
-    and priority.name.split('_').map(name => samples.value_of(best, name)) == [40, 50, 50]
+    and priority.name.split('_').map(name => drawn.value_of(best, name)) == [40, 50, 50]
 }
 
 test "the widest ranges take few splits" {
