@@ -1,7 +1,8 @@
 // Turns a customer's request into the nearest setup that a pulsed laser's limits allow.
 
-// A panic would abort the control program.
-must only panic explicitly
+// A panic would abort the control program, and a call that never ends would freeze it.
+must not panic
+must terminate
 
 import ./src/bindings { Binding }
 import ./src/descriptions { BadDescription }

@@ -17,6 +17,8 @@ pub fn compile(text: Str) -> List<Formula> fails Mistake {
   // `if a and b then c` means `not a or not b or c`.
   if tokens.accept("if") {
     loop {
+      decreases tokens.size()
+
       alternatives.push(read_comparison(edit tokens).opposite().formula())
       if not tokens.accept("and") { break }
     }
@@ -25,6 +27,8 @@ pub fn compile(text: Str) -> List<Formula> fails Mistake {
   }
 
   loop {
+    decreases tokens.size()
+
     alternatives.push(read_comparison(edit tokens).formula())
     if not tokens.accept("or") { break }
   }
@@ -34,6 +38,8 @@ pub fn compile(text: Str) -> List<Formula> fails Mistake {
 }
 
 fn read_comparison(edit tokens: Tokens) -> Comparison {
+  claim tokens.size() <= (old tokens).size()
+
   first = read_sum(edit tokens)
   sign = copy tokens.peek()
   if sign is not "<" | "<=" | ">" | ">=" { fail tokens.unexpected("`<`, `<=`, `>` or `>=`") }
@@ -45,8 +51,12 @@ fn read_comparison(edit tokens: Tokens) -> Comparison {
 }
 
 fn read_sum(edit tokens: Tokens) -> List<Term> {
+  claim tokens.size() <= (old tokens).size()
+
   var terms = List<Term>(), is_negative = tokens.accept("-")
   loop {
+    decreases tokens.size()
+
     terms.push(read_term(edit tokens, is_negative))
     is_negative = tokens.accept("-")
     if not is_negative and not tokens.accept("+") { return terms }
@@ -54,8 +64,12 @@ fn read_sum(edit tokens: Tokens) -> List<Term> {
 }
 
 fn read_term(edit tokens: Tokens, is_negative: Bool) -> Term {
+  claim tokens.size() <= (old tokens).size()
+
   var factor: Factor = if is_negative { -1 } else { 1 }, settings = List<Setting>()
   loop {
+    decreases tokens.size()
+
     if Setting.from_name(tokens.peek()) is some(setting) {
       // The search relies on a formula being a straight line along each setting.
       if settings.has(setting) {

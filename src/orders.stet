@@ -71,6 +71,7 @@ fn take_turns(
 
   var changes = List<Change>(), setup = trip.start
   while setup != trip.end {
+    decreases max(max_changes, 0) - changes.size
     invariant setup == trip.after(changes) and trip.respects_locks(setup)
     invariant trip.permits_all(envelope, changes)
 

@@ -31,12 +31,14 @@ pub fn nearest(limits: [Limit], region: Region, goal: Goal, max_splits: u32) -> 
   offer(edit queue, limits, goal, region, 0)
 
   loop {
+    decreases max_splits - splits
     invariant is_heap(queue.items(), is_nearer)
     invariant every queued in queue.items() { queued.depth <= splits }
     invariant every queued in queue.items() {
       is_ranked(queued, goal) and region.contains(queued.region)
     }
 
+    invariant every queued in queue.items() { is_open(limits, queued.region) }
     invariant every other: Setup {
       if fits(limits, region, other) { covers(queue.items(), other) }
     }
@@ -57,6 +59,11 @@ spec fn is_ranked(candidate: Candidate, goal: Goal) -> Bool {
   candidate.rank == goal.rank(goal.nearest_in(candidate.region))
 }
 
+// No limit rules out the whole region.
+spec fn is_open(limits: [Limit], region: Region) -> Bool {
+  every limit in limits { limit.is_satisfied_at_corner(region) }
+}
+
 spec fn covers(candidates: [Candidate], setup: Setup) -> Bool {
   any candidate in candidates { candidate.region.has(setup) }
 }
@@ -68,7 +75,10 @@ fn offer(edit queue: Heap<Candidate>, limits: [Limit], goal: Goal, region: Regio
   claim if is_heap((old queue).items(), is_nearer) { is_heap(queue.items(), is_nearer) }
   claim every queued in queue.items() {
     (old queue).items().has(queued)
-      or (queued.region == region and queued.depth == depth and is_ranked(queued, goal))
+      or (queued.region == region
+        and queued.depth == depth
+        and is_ranked(queued, goal)
+        and is_open(limits, region))
   }
 
   claim every setup: Setup {
@@ -84,6 +94,7 @@ fn offer(edit queue: Heap<Candidate>, limits: [Limit], goal: Goal, region: Regio
 // Chooses the setting that has most effect on a limit that the setup breaks. Any choice would give
 // the same answer, but a poor one can cut the region up along the whole edge of a limit.
 fn setting_to_split(limits: [Limit], candidate: Candidate, setup: Setup) -> Setting {
+  proved require is_open(limits, candidate.region) and candidate.region.has(setup)
   proved require not satisfies_all(limits, setup)
 
   region = candidate.region

@@ -11,6 +11,9 @@ const word_bytes = ascii_set_where(c => c is 'a'..='z' | 'A'..='Z' | '0'..='9' |
 
 pub fn Tokens.new(text: Str) -> Tokens { Tokens { rest: text.trim() } }
 
+// How many bytes are left.
+pub spec fn Tokens.size(self) -> Int { @rest.size }
+
 // Returns the next token, which is empty at the end.
 pub fn Tokens.peek(self) -> Str {
   word_end = @rest.skip(0, word_bytes)
@@ -23,6 +26,8 @@ pub fn Tokens.peek(self) -> Str {
 
 // Moves past the next token if it's this one.
 pub fn Tokens.accept(edit self, token: Str) -> Bool {
+  claim @size() <= (old self).size() - if result { token.size } else { 0 }
+
   if @peek() != token { return false }
   @rest = @rest.trim_prefix(token).trim_start()
   true
@@ -39,6 +44,7 @@ pub fn Tokens.demand_end(self) {
 // Reads a whole number, whose digits may be grouped by underscores.
 pub fn Tokens.number(edit self, expected: Str) -> Int {
   claim if succeeds { 0 <= result <= max_factor }
+  claim @size() <= (old self).size()
 
   token = copy @peek()
   digits = token.replace("_", "")
