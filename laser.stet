@@ -95,6 +95,17 @@ export fn Unit.plan(self, current: Setup, request: Request, effort: Effort) -> P
   claim if succeeds and result.order is some(changes) {
     Trip { start: current, end: result.setup, locks: request.locks }.is_made_by(@envelope, changes)
       and every change in changes { @envelope.allows(change.setup) }
+      and changes.size <= effort.max_changes
+  }
+
+  // If changing each setting once would work, there's an order, and it has no more changes than
+  // that.
+  claim if succeeds {
+    trip = Trip { start: current, end: result.setup, locks: request.locks }
+    fewest = trip.count_changed(result.setup)
+    if trip.has_direct_order(@envelope) and fewest <= effort.max_changes {
+      result.order is some(changes) and changes.size == fewest
+    }
   }
 
   // Each limit that one step would break is listed for that step, and no other is.

@@ -45,9 +45,43 @@ pub spec fn Trip.is_made_by(self, envelope: Envelope, changes: [Change]) -> Bool
   @permits_all(envelope, changes) and @after(changes) == @end
 }
 
+// Counts the settings in which a setup differs from the start.
+pub spec fn Trip.count_changed(self, setup: Setup) -> Int {
+  Int(setup.rate != @start.rate)
+    + Int(setup.energy != @start.energy)
+    + Int(setup.length != @start.length)
+}
+
+// Says whether some order works that takes each setting straight to its final value.
+pub spec fn Trip.has_direct_order(self, envelope: Envelope) -> Bool {
+  @is_direct(envelope, :rate, :energy)
+    or @is_direct(envelope, :rate, :length)
+    or @is_direct(envelope, :energy, :rate)
+    or @is_direct(envelope, :energy, :length)
+    or @is_direct(envelope, :length, :rate)
+    or @is_direct(envelope, :length, :energy)
+}
+
+// The same, for the order that begins with these two settings.
+spec fn Trip.is_direct(self, envelope: Envelope, first: Setting, second: Setting) -> Bool {
+  after_one = @start.changed(first, @end.get(first))
+  after_two = after_one.changed(second, @end.get(second))
+  @may_visit(envelope, after_one) and @may_visit(envelope, after_two) and @may_visit(envelope, @end)
+}
+
+spec fn Trip.may_visit(self, envelope: Envelope, setup: Setup) -> Bool {
+  setup == @start or envelope.allows(setup)
+}
+
 // Tries each way of taking turns, and returns the first that needs fewest changes.
 pub fn find(envelope: Envelope, trip: Trip, max_changes: Int, max_splits: u32) -> List<Change>? {
   claim if result is some(changes) { trip.is_made_by(envelope, changes) }
+  claim if result is some(changes) { changes.size <= max(max_changes, 0) }
+
+  spec fewest = trip.count_changed(trip.end)
+  claim if trip.has_direct_order(envelope) and fewest <= max_changes {
+    result is some(changes) and changes.size == fewest
+  }
 
   var best: List<Change>? = none, most = max_changes
   for turns in Priority.all {
@@ -69,11 +103,20 @@ fn take_turns(
 ) -> List<Change>? {
   claim if result is some(changes) { trip.is_made_by(envelope, changes) }
 
+  spec fewest = trip.count_changed(trip.end)
+  spec is_direct = trip.is_direct(envelope, turns.first, turns.second)
+  claim if result is some(changes) { fewest <= changes.size <= max(max_changes, 0) }
+  claim if is_direct and fewest <= max_changes {
+    result is some(changes) and changes.size == fewest
+  }
+
   var changes = List<Change>(), setup = trip.start
   while setup != trip.end {
     decreases max(max_changes, 0) - changes.size
     invariant setup == trip.after(changes) and trip.respects_locks(setup)
     invariant trip.permits_all(envelope, changes)
+    invariant trip.count_changed(setup) <= changes.size <= max(max_changes, 0)
+    invariant if is_direct and changes.size > 0 { setup == trip.end and changes.size == fewest }
 
     size_before = changes.size
     for setting in [turns.first, turns.second, turns.third] {
@@ -98,6 +141,10 @@ fn advance(
   claim if result is some(setup) and trip.respects_locks(from) {
     trip.permits(envelope, from, Change { setting, setup })
   }
+
+  // If it may go all the way, it does, however little effort there is.
+  spec furthest = from.changed(setting, trip.end.get(setting))
+  claim if furthest != from and envelope.allows(furthest) { result == furthest }
 
   to = from.changed(setting, trip.end.get(setting))
   if to == from { return none }
