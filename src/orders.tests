@@ -1,4 +1,7 @@
+import random
 import ./descriptions
+import ./drawn { pick }
+import ./samples
 
 type Steps = (i32, i32, i32)
 
@@ -62,4 +65,140 @@ test "from a forbidden setup, the first change has to reach an allowed one" {
   expect stops(power, (1000, 300, 900), (900, 40, 900)) == some([(1000, 40, 900), (900, 40, 900)])
   expect stops(power, (i32.min_value(), 5, 50), (5, 5, 50)) == some([(5, 5, 50)])
   expect stops(power, (0, 0, 0), (5, 5, 50)) is none
+}
+
+test "a direct order takes no search, and no more changes than there are settings to change" {
+  envelope = descriptions.compile("rate 1..2000000000\nenergy 0..400\nlength 1..9000\n{power}")
+  trip = Trip { start: setup((1, 400, 800)), end: setup((2_000_000_000, 0, 1)), locks: Locks {} }
+  expect find(envelope, trip, 3, 0)?.size == 3
+  expect find(envelope, trip, 2, 0) is none
+}
+
+// Lists the allowed setups that one change of a setting may lead to, with the furthest first.
+fn moves(allowed: Set<Setup>, trip: Trip, from: Setup, setting: Setting) -> List<Setup> {
+  is_locked = [trip.locks.rate, trip.locks.energy, trip.locks.length][Int(setting)]
+  var found = List<Setup>(), steps = trip.end.get(setting)
+  while steps != from.get(setting) {
+    if allowed.has(from.changed(setting, steps)) { found.push(from.changed(setting, steps)) }
+    if is_locked { break }
+    steps += if steps < from.get(setting) { 1 } else { -1 }
+  }
+
+  found
+}
+
+// Counts the changes when the settings take turns, and each goes as far as it can.
+fn changes_by_turns(allowed: Set<Setup>, trip: Trip, turns: [Setting]) -> Int? {
+  var at = trip.start, count = 0
+  while at != trip.end {
+    before = count
+    for setting in turns {
+      at = moves(allowed, trip, at, setting).first() else continue
+      count += 1
+    }
+
+    if count == before { return none }
+  }
+
+  count
+}
+
+fn fewest_by_turns(allowed: Set<Setup>, trip: Trip) -> Int? {
+  ways = Priority.all.map(one => one.name.split('_').filter_map(name => Setting.from_name(name)))
+  ways.filter_map(turns => changes_by_turns(allowed, trip, turns)).min()
+}
+
+// Tries every order that takes no detour, shortest first.
+fn fewest_of_any_order(allowed: Set<Setup>, trip: Trip) -> Int? {
+  var seen = Set.of([trip.start]), latest: List<Setup> = [trip.start], count = 0
+  while not seen.has(trip.end) {
+    reached = latest.flat_map(from => Setting.all.flat_map(one => moves(allowed, trip, from, one)))
+    latest = Set.of(reached).difference(seen).keys()
+    if latest.is_empty() { return none }
+
+    seen.extend(latest)
+    count += 1
+  }
+
+  count
+}
+
+fn random_trip(edit rng: random.Rng, allowed: [Setup]) -> Trip {
+  locks = Locks { rate: rng.below(8) == 0, energy: rng.below(8) == 0, length: rng.below(8) == 0 }
+  Trip { start: pick(edit rng, allowed), end: pick(edit rng, allowed), locks }
+}
+
+test "in a drawn unit, an order is found just when taking turns works" (seed: u32) {
+  var rng = random.new(seed)
+  sample = samples.random_sample(edit rng)
+  if sample.allowed.is_empty() { return }
+
+  (envelope, allowed) = (descriptions.compile(sample.description), Set.of(sample.allowed))
+  for _ in 0..30 {
+    var trip = random_trip(edit rng, sample.allowed)
+    if rng.below(3) == 0 { trip.start = sample.random_setup(edit rng) }
+    expect find(envelope, trip, 1000, 1000)?.size == fewest_by_turns(allowed, trip)
+  }
+}
+
+// A unit that keeps the product, sum or difference of two settings between a floor and a ceiling.
+data Window { description: Text, allowed: List<Setup> }
+
+fn random_window(edit rng: random.Rng) -> Window {
+  var settings = copy Setting.all
+  rng.shuffle(edit settings)
+  (a, b, free) = (settings[0], settings[1], settings[2])
+
+  operator = pick(edit rng, ['*', '+', '-'])
+  floor = calculate(operator, 8 + rng.below(12), 8 + rng.below(12))
+  ceiling = floor + rng.below(if operator == '*' { 60 } else { 5 })
+  formula = "{a.name} {operator} {b.name}"
+  description = """
+    {a.name} 1..30
+    {b.name} 1..30
+    {free.name} 1..2
+    floor: {formula} >= {floor}
+    ceiling: {formula} <= {ceiling}
+    """
+
+  var allowed = List<Setup>()
+  for x in 1..=30 {
+    for y in 1..=30 {
+      if not floor <= calculate(operator, x, y) <= ceiling { continue }
+
+      inside = setup((1, 1, 1)).changed(a, i32(x)).changed(b, i32(y))
+      allowed.extend([inside, inside.changed(free, 2)])
+    }
+  }
+
+  Window { description, allowed }
+}
+
+fn calculate(operator: Char, x: Int, y: Int) -> Int {
+  match operator {
+    '*' => x * y
+    '+' => x + y
+    else => x - y
+  }
+}
+
+test "a drawn window is crossed whenever any order crosses it, and in as few changes" (seed: u32) {
+  var rng = random.new(seed)
+  unit = random_window(edit rng)
+  (envelope, allowed) = (descriptions.compile(unit.description), Set.of(unit.allowed))
+  for _ in 0..5 {
+    trip = random_trip(edit rng, unit.allowed)
+    fewest = fewest_of_any_order(allowed, trip)
+    expect find(envelope, trip, 1000, 1000)?.size == fewest
+    if fewest is some(count) and count > 3 {
+      expect find(envelope, trip, count, 1000)?.size == count
+      expect find(envelope, trip, count - 1, 1000) is none
+    }
+  }
+}
+
+test "a staircase may need all three settings" {
+  limits = "a: rate <= energy + 1\nb: energy <= length\nc: length <= rate"
+  expect stops(limits, (1, 1, 1), (3, 3, 3))
+    == some([(2, 1, 1), (2, 1, 2), (2, 2, 2), (3, 2, 2), (3, 2, 3), (3, 3, 3)])
 }
