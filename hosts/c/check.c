@@ -1,6 +1,7 @@
 // Sends random requests to full-sized units from several threads at once, and checks each plan
 // against the same limits written in C. It also prints how long the plans took.
 #include "laser.h"
+#include <limits.h>
 #include <pthread.h>
 #include <stdio.h>
 #include <stdlib.h>
@@ -24,6 +25,8 @@ typedef struct {
   laser_Setup highest;
   const char *limits;
   bool (*holds)(Wide rate, Wide energy, Wide length);
+  // Whether a setting may have forbidden values between two allowed ones.
+  bool has_band;
 } Model;
 
 // Steps are 1 Hz, 1 nJ and 1 fs.
@@ -69,10 +72,10 @@ static bool table_holds(Wide rate, Wide energy, Wide length) {
 }
 
 static const Model models[] = {
-  {"fine steps", {2000000, 400000, 20000}, fine_limits, fine_holds},
-  {"narrow window", {2000000, 400000, 20000}, window_limits, window_holds},
-  {"widest ranges", {2000000000, 2000000000, 2000000000}, widest_limits, widest_holds},
-  {"200 limits", {2000000, 400000, 20000}, table_limits, table_holds},
+  {"fine steps", {2000000, 400000, 20000}, fine_limits, fine_holds, true},
+  {"narrow window", {2000000, 400000, 20000}, window_limits, window_holds, false},
+  {"widest ranges", {2000000000, 2000000000, 2000000000}, widest_limits, widest_holds, false},
+  {"200 limits", {2000000, 400000, 20000}, table_limits, table_holds, false},
 };
 
 static bool allows(const Model *model, laser_Setup setup) {
@@ -91,18 +94,84 @@ static bool keeps_locks(const laser_Request *request, laser_Setup setup) {
          (!request->locks.length || setup.length == request->wanted.length);
 }
 
-static void check_plan(const Model *model, laser_Setup current, const laser_Request *request,
-                       const laser_Plan *plan) {
+static int32_t steps_of(laser_Setup setup, laser_Setting setting) {
+  if (setting == laser_Setting_rate) return setup.rate;
+  return setting == laser_Setting_energy ? setup.energy : setup.length;
+}
+
+static bool is_locked(laser_Locks locks, laser_Setting setting) {
+  if (setting == laser_Setting_rate) return locks.rate;
+  return setting == laser_Setting_energy ? locks.energy : locks.length;
+}
+
+static laser_Setup changed(laser_Setup setup, laser_Setting setting, int32_t steps) {
+  if (setting == laser_Setting_rate) setup.rate = steps;
+  if (setting == laser_Setting_energy) setup.energy = steps;
+  if (setting == laser_Setting_length) setup.length = steps;
+  return setup;
+}
+
+static void check_plan(const Model *model, const laser_Request *request, const laser_Plan *plan) {
   CHECK(allows(model, plan->setup) && keeps_locks(request, plan->setup));
   CHECK(is_same(plan->setup, request->wanted) == allows(model, request->wanted));
   CHECK(is_same(plan->setup, request->wanted) || plan->bindings.size > 0);
+}
+
+// Returns the furthest value toward `goal` that one setting may jump to, or else its present one.
+static int32_t furthest(const Model *model, laser_Setup from, laser_Setting setting, int32_t goal) {
+  int32_t reached = steps_of(from, setting);
+  if (allows(model, changed(from, setting, goal))) return goal;
+
+  // From here on, `goal` is forbidden. Without a band, so is all that's beyond a forbidden value.
+  while (abs(goal - reached) > 1) {
+    int32_t next = model->has_band ? goal + (goal < reached ? 1 : -1) : reached + (goal - reached) / 2;
+    if (allows(model, changed(from, setting, next))) reached = next;
+    else goal = next;
+  }
+  return reached;
+}
+
+// Counts the changes when the settings take turns, or returns INT_MAX if they get stuck.
+static int changes_by_turns(const Model *model, laser_Setup at, laser_Setup end, laser_Locks locks,
+                            const laser_Setting turns[3]) {
+  int count = 0;
+  while (!is_same(at, end)) {
+    int before = count;
+    for (int i = 0; i < 3; i++) {
+      int32_t goal = steps_of(end, turns[i]), steps = furthest(model, at, turns[i], goal);
+      if (steps == steps_of(at, turns[i]) || (is_locked(locks, turns[i]) && steps != goal)) continue;
+      at = changed(at, turns[i], steps);
+      count++;
+    }
+    if (count == before) return INT_MAX;
+  }
+  return count;
+}
+
+static int fewest_changes(const Model *model, laser_Setup start, laser_Setup end, laser_Locks locks) {
+  const laser_Setting all[] = {laser_Setting_rate, laser_Setting_energy, laser_Setting_length};
+  int fewest = INT_MAX;
+  for (int first = 0; first < 3; first++) {
+    for (int second = 0; second < 3; second++) {
+      if (second == first) continue;
+      const laser_Setting turns[] = {all[first], all[second], all[3 - first - second]};
+      int count = changes_by_turns(model, start, end, locks, turns);
+      if (count < fewest) fewest = count;
+    }
+  }
+  return fewest;
+}
+
+static void check_order(const Model *model, laser_Setup current, const laser_Request *request,
+                        const laser_Plan *plan) {
+  size_t fewest = fewest_changes(model, current, plan->setup, request->locks);
+  CHECK(plan->order.is_some == (fewest <= laser_default_effort().max_changes));
   if (!plan->order.is_some) return;
 
+  CHECK(plan->order.value.size == fewest);
   for (size_t i = 0; i < plan->order.value.size; i++) {
     laser_Change change = plan->order.value.data[i];
-    if (change.setting == laser_Setting_rate) current.rate = change.setup.rate;
-    if (change.setting == laser_Setting_energy) current.energy = change.setup.energy;
-    if (change.setting == laser_Setting_length) current.length = change.setup.length;
+    current = changed(current, change.setting, steps_of(change.setup, change.setting));
     CHECK(is_same(current, change.setup) && allows(model, current));
   }
   CHECK(is_same(current, plan->setup));
@@ -112,7 +181,7 @@ typedef struct {
   const Model *model;
   const laser_Unit *unit;
   unsigned seed;
-  int plans, orders;
+  int plans, orders, staircases;
   double total_ms, worst_ms;
 } Worker;
 
@@ -164,16 +233,19 @@ static void *work(void *argument) {
       continue;
     }
 
-    check_plan(worker->model, current, &request, &plan.ok);
+    check_plan(worker->model, &request, &plan.ok);
+    check_order(worker->model, current, &request, &plan.ok);
     worker->plans++;
     worker->orders += plan.ok.order.is_some;
+    worker->staircases += plan.ok.order.is_some && plan.ok.order.value.size > 3;
     current = plan.ok.setup;
     laser_drop_Plan(&plan.ok);
   }
   return NULL;
 }
 
-static void check_model(const Model *model) {
+// Returns how many of the orders were staircases.
+static int check_model(const Model *model) {
   char text[sizeof table_limits + 100];
   int size = snprintf(text, sizeof text, "rate 1..%d\nenergy 1..%d\nlength 1..%d\n%s",
                       model->highest.rate, model->highest.energy, model->highest.length, model->limits);
@@ -190,14 +262,17 @@ static void check_model(const Model *model) {
     CHECK(pthread_join(threads[i], NULL) == 0);
     all.plans += workers[i].plans;
     all.orders += workers[i].orders;
+    all.staircases += workers[i].staircases;
     all.total_ms += workers[i].total_ms;
     if (workers[i].worst_ms > all.worst_ms) all.worst_ms = workers[i].worst_ms;
   }
 
-  printf("%-14s %4d plans, %4d with an order, mean %.3f ms, worst %.1f ms\n", model->name, all.plans,
-         all.orders, all.total_ms / (thread_count * requests_per_thread), all.worst_ms);
+  printf("%-14s %4d plans, %4d orders, %3d staircases, mean %.3f ms, worst %.1f ms\n",
+         model->name, all.plans, all.orders, all.staircases,
+         all.total_ms / (thread_count * requests_per_thread), all.worst_ms);
   CHECK(all.orders > thread_count * requests_per_thread / 2);
   laser_drop_Unit(&unit.ok);
+  return all.staircases;
 }
 
 int main(void) {
@@ -207,5 +282,7 @@ int main(void) {
                    400000 / row);
   }
 
-  for (size_t i = 0; i < sizeof models / sizeof *models; i++) check_model(&models[i]);
+  int staircases = 0;
+  for (size_t i = 0; i < sizeof models / sizeof *models; i++) staircases += check_model(&models[i]);
+  CHECK(staircases > 100);
 }
