@@ -1,44 +1,126 @@
 // Compiles the text of one limit, such as `if rate > 500 then energy <= 2 * length`.
 
 import ./formulas { Factor, Formula, TripleFactor, max_factor }
-import ./setups { Setting }
+import ./meaning { Amount, Verdict }
+import ./setups { Setting, Setup }
 import ./tokens { Mistake, Tokens }
 
-// A product of a number and some settings, which are in order and have no repeats.
-data Term { factor: Int, settings: List<Setting> }
+// Which settings a product has.
+data Settings { rate: Bool = false, energy: Bool = false, length: Bool = false }
+
+fn Settings.including(self, setting: Setting) -> Settings {
+  match setting {
+    :rate => Settings { ..self, rate: true }
+    :energy => Settings { ..self, energy: true }
+    :length => Settings { ..self, length: true }
+  }
+}
+
+spec fn Settings.value(self, setup: Setup) -> Int {
+  rate = if @rate { Int(setup.rate) } else { 1 }
+  energy = if @energy { Int(setup.energy) } else { 1 }
+  length = if @length { Int(setup.length) } else { 1 }
+  rate * energy * length
+}
+
+// A product of a number and some settings.
+data Term { factor: Factor, settings: Settings }
+
+spec fn Term.value(self, setup: Setup) -> Int {
+  opaque
+
+  @factor * @settings.value(setup)
+}
+
+spec fn value_of(terms: [Term], setup: Setup) -> Int { terms.sum(term => term.value(setup)) }
 
 // Says that the terms on the left add up to no more than those on the right, or to less.
 data Comparison { left: List<Term>, right: List<Term>, is_strict: Bool }
 
+spec fn Comparison.is_true(self, setup: Setup) -> Bool {
+  (left, right) = (value_of(@left, setup), value_of(@right, setup))
+  if @is_strict { left < right } else { left <= right }
+}
+
 // Returns formulas of which at least one comes to zero or less just when the condition is true.
 pub fn compile(text: Str) -> List<Formula> fails Mistake {
-  var tokens = Tokens.new(text), alternatives = List<Formula>()
+  claim every setup: Setup {
+    if succeeds { is_any_met(result, setup) == meaning.is_true(text, setup) }
+  }
+
+  var tokens = Tokens.new(text), exceptions = List<Formula>()
 
   // `if a and b then c` means `not a or not b or c`.
   if tokens.accept("if") {
-    loop {
-      decreases tokens.size()
-
-      alternatives.push(read_comparison(edit tokens).opposite().formula())
-      if not tokens.accept("and") { break }
-    }
-
+    exceptions = read_premises(edit tokens)
     tokens.demand("then")
   }
 
-  loop {
-    decreases tokens.size()
+  alternatives = read_alternatives(edit tokens)
+  tokens.demand_end()
+  exceptions + alternatives
+}
 
-    alternatives.push(read_comparison(edit tokens).formula())
-    if not tokens.accept("or") { break }
+spec fn is_any_met(formulas: [Formula], setup: Setup) -> Bool {
+  any formula in formulas { formula.is_met(setup) }
+}
+
+// Reads comparisons that are joined by `and`, and returns a formula for the opposite of each.
+fn read_premises(edit tokens: Tokens) -> List<Formula> {
+  spec start = (old tokens).remaining()
+  claim every setup: Setup {
+    if succeeds {
+      meaning.all_of(start, setup)
+        == Verdict { is_true: not is_any_met(result, setup), rest: tokens.remaining() }
+    }
   }
 
-  tokens.demand_end()
-  alternatives
+  var opposites = List<Formula>()
+  loop {
+    decreases tokens.size()
+    invariant every setup: Setup {
+      unread = meaning.all_of(tokens.remaining(), setup)
+      is_true = not is_any_met(opposites, setup) and unread.is_true
+      meaning.all_of(start, setup) == Verdict { is_true, rest: unread.rest }
+    }
+
+    opposites.push(read_comparison(edit tokens).opposite().formula())
+    if not tokens.accept("and") { return opposites }
+  }
+}
+
+// Reads comparisons that are joined by `or`.
+fn read_alternatives(edit tokens: Tokens) -> List<Formula> {
+  spec start = (old tokens).remaining()
+  claim every setup: Setup {
+    if succeeds {
+      meaning.any_of(start, setup)
+        == Verdict { is_true: is_any_met(result, setup), rest: tokens.remaining() }
+    }
+  }
+
+  var alternatives = List<Formula>()
+  loop {
+    decreases tokens.size()
+    invariant every setup: Setup {
+      unread = meaning.any_of(tokens.remaining(), setup)
+      is_true = is_any_met(alternatives, setup) or unread.is_true
+      meaning.any_of(start, setup) == Verdict { is_true, rest: unread.rest }
+    }
+
+    alternatives.push(read_comparison(edit tokens).formula())
+    if not tokens.accept("or") { return alternatives }
+  }
 }
 
 fn read_comparison(edit tokens: Tokens) -> Comparison {
   claim tokens.size() <= (old tokens).size()
+  claim every setup: Setup {
+    if succeeds {
+      meaning.comparison((old tokens).remaining(), setup)
+        == Verdict { is_true: result.is_true(setup), rest: tokens.remaining() }
+    }
+  }
 
   first = read_sum(edit tokens)
   sign = copy tokens.peek()
@@ -51,11 +133,23 @@ fn read_comparison(edit tokens: Tokens) -> Comparison {
 }
 
 fn read_sum(edit tokens: Tokens) -> List<Term> {
+  spec start = (old tokens).remaining()
   claim tokens.size() <= (old tokens).size()
+  claim every setup: Setup {
+    if succeeds {
+      meaning.sum(start, setup)
+        == Amount { value: value_of(result, setup), rest: tokens.remaining() }
+    }
+  }
 
   var terms = List<Term>(), is_negative = tokens.accept("-")
   loop {
     decreases tokens.size()
+    invariant every setup: Setup {
+      unread = meaning.terms(sign_of(is_negative), tokens.remaining(), setup)
+      meaning.sum(start, setup)
+        == Amount { value: value_of(terms, setup) + unread.value, rest: unread.rest }
+    }
 
     terms.push(read_term(edit tokens, is_negative))
     is_negative = tokens.accept("-")
@@ -63,29 +157,58 @@ fn read_sum(edit tokens: Tokens) -> List<Term> {
   }
 }
 
+spec fn sign_of(is_negative: Bool) -> Int {
+  if is_negative { -1 } else { 1 }
+}
+
 fn read_term(edit tokens: Tokens, is_negative: Bool) -> Term {
+  spec start = (old tokens).remaining()
   claim tokens.size() <= (old tokens).size()
-
-  var factor: Factor = if is_negative { -1 } else { 1 }, settings = List<Setting>()
-  loop {
-    decreases tokens.size()
-
-    if Setting.from_name(tokens.peek()) is some(setting) {
-      // The search relies on a formula being a straight line along each setting.
-      if settings.has(setting) {
-        fail Mistake { message: "{setting.name} is multiplied by itself" }
-      }
-
-      tokens.demand(setting.name)
-      settings.push(setting)
-    } else {
-      factor = to_factor(i128(factor) * tokens.number("a whole number or a setting"))
-    }
-
-    if not tokens.accept("*") {
-      return Term { factor, settings: settings.sorted_by(s => Int(s)) }
+  claim every setup: Setup {
+    whole = meaning.product(start, setup)
+    if succeeds {
+      result.value(setup) == sign_of(is_negative) * whole.value and tokens.remaining() == whole.rest
     }
   }
+
+  var term = Term { factor: if is_negative { -1 } else { 1 }, settings: Settings {} }
+  loop {
+    decreases tokens.size()
+    invariant every setup: Setup {
+      (whole, unread) = (meaning.product(start, setup), meaning.product(tokens.remaining(), setup))
+      term.value(setup) * unread.value == sign_of(is_negative) * whole.value
+        and unread.rest == whole.rest
+    }
+
+    term = read_operand(edit tokens, term)
+    if not tokens.accept("*") { return term }
+  }
+}
+
+// Reads a number or a setting, and returns the term multiplied by it.
+fn read_operand(edit tokens: Tokens, term: Term) -> Term {
+  spec start = (old tokens).remaining()
+  claim tokens.size() <= (old tokens).size()
+  claim if succeeds { tokens.remaining() == meaning.after_next(start) }
+  claim every setup: Setup {
+    if succeeds {
+      result.value(setup) == term.value(setup) * meaning.operand(meaning.next(start), setup)
+    }
+  }
+
+  setting = Setting.from_name(tokens.peek()) else {
+    number = tokens.number("a whole number or a setting")
+    return Term { ..term, factor: to_factor(i128(term.factor) * number) }
+  }
+
+  // The search relies on a formula being a straight line along each setting.
+  settings = term.settings.including(setting)
+  if settings == term.settings {
+    fail Mistake { message: "{setting.name} is multiplied by itself" }
+  }
+
+  tokens.demand(setting.name)
+  Term { ..term, settings }
 }
 
 fn Comparison.opposite(self) -> Comparison {
@@ -94,22 +217,31 @@ fn Comparison.opposite(self) -> Comparison {
 
 // Moves all the terms to the left. For whole numbers, `x < 0` is the same as `x + 1 <= 0`.
 fn Comparison.formula(self) -> Formula {
-  triple = TripleFactor.of(to_factor(@total([:rate, :energy, :length])))
+  claim every setup: Setup {
+    if succeeds { result.is_met(setup) == @is_true(setup) }
+  } by {
+    gathering_keeps_value(@left, setup)
+    gathering_keeps_value(@right, setup)
+  }
+
+  triple = TripleFactor.of(to_factor(@total(Settings { rate: true, energy: true, length: true })))
     else fail Mistake { message: "the factor of rate * energy * length is over 10^9" }
 
   Formula {
-    constant: to_factor(@total([]) + if @is_strict { 1 } else { 0 }),
-    rate: to_factor(@total([:rate])),
-    energy: to_factor(@total([:energy])),
-    length: to_factor(@total([:length])),
-    rate_energy: to_factor(@total([:rate, :energy])),
-    rate_length: to_factor(@total([:rate, :length])),
-    energy_length: to_factor(@total([:energy, :length])),
+    constant: to_factor(@total(Settings {}) + if @is_strict { 1 } else { 0 }),
+    rate: to_factor(@total(Settings { rate: true })),
+    energy: to_factor(@total(Settings { energy: true })),
+    length: to_factor(@total(Settings { length: true })),
+    rate_energy: to_factor(@total(Settings { rate: true, energy: true })),
+    rate_length: to_factor(@total(Settings { rate: true, length: true })),
+    energy_length: to_factor(@total(Settings { energy: true, length: true })),
     rate_energy_length: triple,
   }
 }
 
-fn Comparison.total(self, settings: [Setting]) -> i128 {
+fn Comparison.total(self, settings: Settings) -> i128 {
+  claim result == gathered(@left, settings) - gathered(@right, settings)
+
   var total: i128 = 0
   for term in @left {
     if term.settings == settings { total += term.factor }
@@ -120,6 +252,42 @@ fn Comparison.total(self, settings: [Setting]) -> i128 {
   }
 
   total
+}
+
+// Adds up the factors of the terms that have just these settings.
+spec fn gathered(terms: [Term], settings: Settings) -> Int {
+  terms.sum(term => if term.settings == settings { term.factor } else { 0 })
+}
+
+spec fn gathered_value(terms: [Term], setup: Setup) -> Int {
+  Setup { rate, energy, length } = setup
+  gathered(terms, Settings {})
+    + gathered(terms, Settings { rate: true }) * rate
+    + gathered(terms, Settings { energy: true }) * energy
+    + gathered(terms, Settings { length: true }) * length
+    + gathered(terms, Settings { rate: true, energy: true }) * rate * energy
+    + gathered(terms, Settings { rate: true, length: true }) * rate * length
+    + gathered(terms, Settings { energy: true, length: true }) * energy * length
+    + gathered(terms, Settings { rate: true, energy: true, length: true }) * rate * energy * length
+}
+
+proof fn gathering_keeps_value(terms: [Term], setup: Setup) {
+  claim gathered_value(terms, setup) == value_of(terms, setup)
+
+  if terms.last() is some(last) {
+    earlier = terms[..terms.size - 1]
+    gathering_keeps_value(earlier, setup)
+    gathering_adds_term(earlier, last, setup)
+    prove terms == earlier + [last]
+  }
+}
+
+proof fn gathering_adds_term(terms: [Term], term: Term, setup: Setup) {
+  claim gathered_value(terms + [term], setup)
+      == gathered_value(terms, setup) + term.value(setup) by {
+    unfold term.value(setup)
+    cases term.settings.rate, term.settings.energy, term.settings.length
+  }
 }
 
 fn to_factor(number: i128) -> Factor {

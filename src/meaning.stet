@@ -3,6 +3,8 @@
 // This works the text out for one setup, as a person with a calculator would. It shares no code
 // with the compiler, and has to stay that way. What it makes of text that's refused doesn't matter.
 
+import ./setups { Setup }
+
 pub type Token = List<u8>
 
 // Splits text, which has no whitespace at its ends, into words, numbers and signs.
@@ -36,3 +38,103 @@ pub spec fn next(tokens: [Token]) -> Token {
 pub spec fn after_next(tokens: [Token]) -> List<Token> { tokens[min(1, tokens.size)..] }
 
 pub spec fn number(token: Token) -> Int { value_of_digits(token.replace("_", ""), 10) }
+
+// What the first part of some tokens comes to, and the tokens after that part.
+pub spec data Amount { value: Int, rest: List<Token> }
+pub spec data Verdict { is_true: Bool, rest: List<Token> }
+
+pub spec fn operand(token: Token, setup: Setup) -> Int {
+  opaque
+
+  if token == "rate" { return setup.rate }
+  if token == "energy" { return setup.energy }
+  if token == "length" { return setup.length }
+  number(token)
+}
+
+// Works out operands that are joined by `*`.
+pub spec fn product(tokens: [Token], setup: Setup) -> Amount {
+  decreases tokens.size
+  claim result.rest.size <= after_next(tokens).size
+
+  first = Amount { value: operand(next(tokens), setup), rest: after_next(tokens) }
+  if next(first.rest) != "*" { return first }
+
+  others = product(after_next(first.rest), setup)
+  Amount { value: first.value * others.value, rest: others.rest }
+}
+
+// Works out products that are joined by `+` and `-`. The first one is multiplied by `sign`.
+pub spec fn terms(sign: Int, tokens: [Token], setup: Setup) -> Amount {
+  decreases tokens.size
+  claim result.rest.size <= tokens.size
+
+  first = product(tokens, setup)
+  operator = next(first.rest)
+  if operator != "+" and operator != "-" {
+    return Amount { value: sign * first.value, rest: first.rest }
+  }
+
+  others = terms(if operator == "-" { -1 } else { 1 }, after_next(first.rest), setup)
+  Amount { value: sign * first.value + others.value, rest: others.rest }
+}
+
+// Works out one side of a comparison.
+pub spec fn sum(tokens: [Token], setup: Setup) -> Amount {
+  if next(tokens) == "-" { terms(-1, after_next(tokens), setup) } else { terms(1, tokens, setup) }
+}
+
+pub spec fn comparison(tokens: [Token], setup: Setup) -> Verdict {
+  opaque
+
+  claim result.rest.size <= tokens.size
+
+  left = sum(tokens, setup)
+  sign = next(left.rest)
+  right = sum(after_next(left.rest), setup)
+  is_true = (sign == "<" and left.value < right.value)
+    or (sign == "<=" and left.value <= right.value)
+    or (sign == ">" and left.value > right.value)
+    or (sign == ">=" and left.value >= right.value)
+
+  Verdict { is_true, rest: right.rest }
+}
+
+// Works out comparisons that are joined by `and`.
+pub spec fn all_of(tokens: [Token], setup: Setup) -> Verdict {
+  decreases tokens.size
+
+  first = comparison(tokens, setup)
+  if next(first.rest) != "and" { return first }
+
+  others = all_of(after_next(first.rest), setup)
+  Verdict { is_true: first.is_true and others.is_true, rest: others.rest }
+}
+
+// Works out comparisons that are joined by `or`.
+pub spec fn any_of(tokens: [Token], setup: Setup) -> Verdict {
+  decreases tokens.size
+
+  first = comparison(tokens, setup)
+  if next(first.rest) != "or" { return first }
+
+  others = any_of(after_next(first.rest), setup)
+  Verdict { is_true: first.is_true or others.is_true, rest: others.rest }
+}
+
+// Says whether the text of a limit is true of a setup. It never is if a token is left over, so a
+// compiler that ignored part of the text wouldn't agree with this.
+pub spec fn is_true(text: [u8], setup: Setup) -> Bool {
+  opaque
+
+  tokens = tokens_of(text.trim())
+  if next(tokens) != "if" {
+    return any_of(tokens, setup) == Verdict { is_true: true, rest: [] }
+  }
+
+  premise = all_of(after_next(tokens), setup)
+  conclusion = any_of(after_next(premise.rest), setup)
+  next(premise.rest) == "then"
+    and conclusion.rest.is_empty()
+    and (conclusion.is_true or not premise.is_true)
+}
