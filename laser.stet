@@ -7,6 +7,7 @@ must terminate
 import ./src/bindings { Binding }
 import ./src/descriptions { BadDescription }
 import ./src/envelopes { Envelope }
+import ./src/meaning
 import ./src/orders { Change, Trip }
 import ./src/requests { Request }
 import ./src/setups { Setting, Setup }
@@ -43,6 +44,29 @@ pub type Refusal =
 
 // Compiles a unit's description, whose format is in README.md.
 export fn Unit.compile(description: [u8]) -> Unit fails BadDescription {
+  spec lines = meaning.lines_of(description)
+
+  // The unit allows just the setups that the text does, so the claims below are about the text too.
+  claim every setup: Setup {
+    if succeeds {
+      result.envelope.allows(setup) == meaning.allows(lines, setup)
+    }
+  }
+
+  // Each range and limit has the name that the text gives it.
+  claim every setup: Setup {
+    every name: Text {
+      if succeeds {
+        result.envelope.is_broken(name, setup) == meaning.is_broken(lines, name, setup)
+      }
+    }
+  }
+
+  // A description with no mistake in its lines is only refused if it allows no setup.
+  claim every setup: Setup {
+    if descriptions.compile(description) succeeds and meaning.allows(lines, setup) { succeeds }
+  }
+
   envelope = descriptions.compile(description)
 
   // A search that gives up shows nothing wrong with the description.

@@ -2,8 +2,9 @@
 
 import ./conditions
 import ./envelopes { Envelope, Range, max_steps }
-import ./limits { Limit }
-import ./setups { Region, Setting, Span }
+import ./limits { Limit, satisfies_all }
+import ./meaning
+import ./setups { Region, Setting, Setup, Span }
 import ./tokens { Mistake, Tokens }
 
 // Why a description was refused. Lines count from 1, and 0 means the description as a whole.
@@ -16,13 +17,62 @@ type Draft {
   limits: List<Limit> = [],
 }
 
+// Says that, for one setup, this draft has all that an earlier one did, and one more range or
+// limit.
+spec fn Draft.adds_to(self, earlier: Draft, setup: Setup, name: [u8], is_satisfied: Bool) -> Bool {
+  @allows(setup) == (earlier.allows(setup) and is_satisfied) and every other: Text {
+    @is_broken(other, setup)
+      == (earlier.is_broken(other, setup) or (other == name and not is_satisfied))
+  }
+}
+
+spec fn Draft.allows(self, setup: Setup) -> Bool {
+  not @is_outside(:rate, setup.rate)
+    and not @is_outside(:energy, setup.energy)
+    and not @is_outside(:length, setup.length)
+    and satisfies_all(@limits, setup)
+}
+
+spec fn Draft.is_broken(self, name: [u8], setup: Setup) -> Bool {
+  (name == "rate" and @is_outside(:rate, setup.rate))
+    or (name == "energy" and @is_outside(:energy, setup.energy))
+    or (name == "length" and @is_outside(:length, setup.length))
+    or any limit in @limits { limit.name == name and not limit.is_satisfied(setup) }
+}
+
+spec fn Draft.is_outside(self, setting: Setting, steps: i32) -> Bool {
+  @ranges.get(setting) is some(range) and not range.low <= steps <= range.high
+}
+
 // This takes bytes, since text that isn't UTF-8 would abort a caller in C.
 pub fn compile(description: [u8]) -> Envelope fails BadDescription {
+  claim every setup: Setup {
+    if succeeds {
+      result.allows(setup) == meaning.allows(meaning.lines_of(description), setup)
+    }
+  }
+
+  claim every setup: Setup {
+    every name: Text {
+      if succeeds {
+        result.is_broken(name, setup)
+          == meaning.is_broken(meaning.lines_of(description), name, setup)
+      }
+    }
+  }
+
   byte_order_mark: [u8; 3] = [0xef, 0xbb, 0xbf]
   lines = (description.strip_prefix(byte_order_mark) else description).split('\n').list()
 
   var draft = Draft {}
   for index, line in lines {
+    invariant every setup: Setup { draft.allows(setup) == meaning.allows(lines[..index], setup) }
+    invariant every setup: Setup {
+      every name: Text {
+        draft.is_broken(name, setup) == meaning.is_broken(lines[..index], name, setup)
+      }
+    }
+
     draft.add_line(line) catch mistake {
       fail BadDescription { line: index + 1, message: mistake.message }
     }
@@ -38,6 +88,13 @@ pub fn compile(description: [u8]) -> Envelope fails BadDescription {
 }
 
 fn Draft.add_line(edit self, line: [u8]) {
+  spec said = meaning.content_of(line)
+  claim every setup: Setup {
+    if succeeds {
+      @adds_to(old self, setup, meaning.name_of(said), meaning.is_satisfied(said, setup))
+    }
+  }
+
   (content, _comment) = line.cut('#')
   text = content.trim().utf8() else fail Mistake { message: "the line isn't UTF-8" }
 
@@ -50,6 +107,12 @@ fn Draft.add_line(edit self, line: [u8]) {
 }
 
 fn Draft.add_limit(edit self, name: Str, condition: Str) {
+  claim every setup: Setup {
+    if succeeds {
+      @adds_to(old self, setup, name, meaning.is_true(condition, setup))
+    }
+  }
+
   if name.is_empty() { fail Mistake { message: "the limit has no name" } }
   if @names.has(name) or Setting.from_name(name) is not none {
     fail Mistake { message: "the name `{name}` is taken" }
@@ -60,6 +123,13 @@ fn Draft.add_limit(edit self, name: Str, condition: Str) {
 }
 
 fn Draft.add_range(edit self, text: Str) {
+  spec name = meaning.next(meaning.tokens_of(text.trim()))
+  claim every setup: Setup {
+    if succeeds {
+      @adds_to(old self, setup, name, meaning.is_in_range(text, setup))
+    }
+  }
+
   var tokens = Tokens(text)
   setting = Setting.from_name(tokens.peek())
     else fail tokens.unexpected("a setting's range, or a limit's name and a colon")

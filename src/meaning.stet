@@ -5,6 +5,60 @@
 
 import ./setups { Setup }
 
+// A description allows a setup if the setup satisfies each of its lines.
+pub spec fn allows(lines: [[u8]], setup: Setup) -> Bool {
+  every line in lines { is_satisfied(content_of(line), setup) }
+}
+
+// Says whether a setup breaks the range or the limit that has this name.
+pub spec fn is_broken(lines: [[u8]], name: [u8], setup: Setup) -> Bool {
+  any line in lines {
+    name_of(content_of(line)) == name and not is_satisfied(content_of(line), setup)
+  }
+}
+
+// This leaves out any byte order mark.
+pub spec fn lines_of(description: [u8]) -> List<List<u8>> {
+  (description.strip_prefix([0xef, 0xbb, 0xbf]) else description).parts('\n')
+}
+
+// Returns a line without its comment.
+pub spec fn content_of(line: [u8]) -> [u8] {
+  opaque
+
+  line.cut('#').0.trim()
+}
+
+// A line is blank, or is a limit if it has a colon, or else is a range.
+pub spec fn is_satisfied(content: [u8], setup: Setup) -> Bool {
+  opaque
+
+  if content.is_empty() { return true }
+  if content.cut(':').1 is some(condition) {
+    is_true(condition, setup)
+  } else {
+    is_in_range(content, setup)
+  }
+}
+
+pub spec fn name_of(content: [u8]) -> [u8] {
+  opaque
+
+  (name, condition) = content.cut(':')
+  if condition is none { next(tokens_of(content.trim())) } else { name.trim() }
+}
+
+pub spec fn is_in_range(text: [u8], setup: Setup) -> Bool {
+  // Each of these has the tokens from that one on.
+  setting = tokens_of(text.trim())
+  low = after_next(setting)
+  dots = after_next(low)
+  high = after_next(dots)
+  next(dots) == ".."
+    and after_next(high).is_empty()
+    and number(next(low)) <= operand(next(setting), setup) <= number(next(high))
+}
+
 pub type Token = List<u8>
 
 // Splits text, which has no whitespace at its ends, into words, numbers and signs.
