@@ -278,7 +278,6 @@ proof fn gathering_keeps_value(terms: [Term], setup: Setup) {
     earlier = terms[..terms.size - 1]
     gathering_keeps_value(earlier, setup)
     gathering_adds_term(earlier, last, setup)
-    prove terms == earlier + [last]
   }
 }
 

@@ -114,6 +114,8 @@ fn take_turns(
   while setup != trip.end {
     decreases max(max_changes, 0) - changes.size
     invariant setup == trip.after(changes) and trip.respects_locks(setup)
+
+    // Each change so far is a permitted one.
     invariant trip.permits_all(envelope, changes)
     invariant trip.count_changed(setup) <= changes.size <= max(max_changes, 0)
     invariant if is_direct and changes.size > 0 { setup == trip.end and changes.size == fewest }
