@@ -114,14 +114,14 @@ pub fn Formula.swing(self, region: Region, setting: Setting) -> i128 {
   most
 }
 
-pub spec fn Formula.is_met_at_corner(self, region: Region) -> Bool {
-  any corner in region.corners() { @is_met(corner) }
+pub spec fn Formula.is_met_in(self, region: Region) -> Bool {
+  any setup: Setup { region.has(setup) and @is_met(setup) }
 }
 
 // No term has a setting twice, so a formula is a straight line along each setting. Its least value
 // in a region is therefore at a corner.
 pub fn Formula.is_positive_in(self, region: Region) -> Bool {
-  claim result == not @is_met_at_corner(region)
+  claim result == not @is_met_in(region)
   claim every setup: Setup {
     if result and region.has(setup) { not @is_met(setup) }
   } by {

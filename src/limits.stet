@@ -20,13 +20,13 @@ pub fn Limit.holds(self, setup: Setup) -> Bool {
   @alternatives.any(formula => formula.value(setup) <= 0)
 }
 
-pub spec fn Limit.is_satisfied_at_corner(self, region: Region) -> Bool {
-  any formula in @alternatives { formula.is_met_at_corner(region) }
+pub spec fn Limit.is_satisfied_in(self, region: Region) -> Bool {
+  any formula in @alternatives { formula.is_met_in(region) }
 }
 
 // Returns true if every setup in the region breaks this limit.
 pub fn Limit.rules_out(self, region: Region) -> Bool {
-  claim result == not @is_satisfied_at_corner(region)
+  claim result == not @is_satisfied_in(region)
   claim every setup: Setup {
     if result and region.has(setup) { not @is_satisfied(setup) }
   }

@@ -61,7 +61,7 @@ spec fn is_ranked(candidate: Candidate, goal: Goal) -> Bool {
 
 // No limit rules out the whole region.
 spec fn is_open(limits: [Limit], region: Region) -> Bool {
-  every limit in limits { limit.is_satisfied_at_corner(region) }
+  every limit in limits { limit.is_satisfied_in(region) }
 }
 
 spec fn covers(candidates: [Candidate], setup: Setup) -> Bool {
