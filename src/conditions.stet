@@ -228,7 +228,7 @@ fn Comparison.formula(self) -> Formula {
     else fail Mistake { message: "the factor of rate * energy * length is over 10^9" }
 
   Formula {
-    constant: to_factor(@total(Settings {}) + if @is_strict { 1 } else { 0 }),
+    constant: to_factor(@total(Settings {})) + if @is_strict { 1 } else { 0 },
     rate: to_factor(@total(Settings { rate: true })),
     energy: to_factor(@total(Settings { energy: true })),
     length: to_factor(@total(Settings { length: true })),

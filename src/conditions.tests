@@ -80,4 +80,20 @@ test "numbers are accepted up to their bounds, and no further" {
     == "the factor of rate * energy * length is over 10^9"
 }
 
+test "the bound on numbers is the same for every sign, and in a premise" {
+  comparison = "rate * energy {each("<", "<=", ">", ">=")} {each("", "-")}"
+  (start, end) = each(("", ""), ("if ", " then length > 1"))
+  expect refusal("{start}{comparison}1_000_000_000 * 1_000_000_000{end}") == "accepted"
+
+  further = if comparison.ends_with("-") { "- 1" } else { "+ 1" }
+  expect refusal("{start}{comparison}1_000_000_000 * 1_000_000_000 {further}{end}")
+    == "the numbers come to over 10^18"
+}
+
+test "a strict comparison with the largest number is exact" {
+  text = "rate * energy > 1_000_000_000_000_000_000"
+  expect not is_true(text, Setup { rate: 1_000_000_000, energy: 1_000_000_000, length: 1 })
+  expect is_true(text, Setup { rate: 1_000_000_001, energy: 1_000_000_000, length: 1 })
+}
+
 test "no text makes the compiler panic" (text: Text) { _ = refusal(text) }

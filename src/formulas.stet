@@ -6,7 +6,8 @@ import ./setups { Region, Setting, Setup, Span }
 pub const max_factor = 1_000_000_000_000_000_000
 pub const max_triple_factor = 1_000_000_000
 
-pub type Factor = Int where -max_factor <= it <= max_factor
+// A strict comparison adds 1 to its constant, which may already be max_factor.
+pub type Factor = Int where -max_factor <= it <= max_factor + 1
 pub type TripleFactor = Int where -max_triple_factor <= it <= max_triple_factor
 
 // A sum of terms, in which each field is the factor for the settings that it names.
