@@ -20,7 +20,11 @@ SPEC.md leaves these open. Each has the answer that the library gives today.
 4. No allowed setup that keeps my locks is nearer to my request than the one that I'm given.
 5. I'm only told that nothing fits when nothing does.
 6. An order changes one setting at a time, never overshoots, and ends at the setup that I was given.
-7. If I don't get what I asked for, I'm told of a limit that's in the way.
+7. If I don't get what I asked for, I'm told of a limit that's in the way. Each limit that one
+   step would break is named, and no other.
+8. If changing each setting once would work, within `max_changes`, I'm given such an order.
+9. The limits that are kept are exactly those that the description's text states.
+10. No description or valid request makes the library panic or loop forever.
 
 ## Other rules
 - If two setups are equally near in all three settings, the one with lower values wins, starting
@@ -34,6 +38,8 @@ SPEC.md leaves these open. Each has the answer that the library gives today.
 - Of the orders that are found, one with the fewest changes is returned. Priorities play no part.
 - An empty order means that the laser is already there. An order that would have more than
   `max_changes` changes, 1,000 by default, counts as not found.
+- A staircase's searches have the same `max_splits`. If one reaches it, the plan isn't refused, but
+  may have no order or a longer one.
 - A description that allows no setup is refused, unless the search gives up before it can tell.
 - A description is UTF-8, apart from its comments. It may have a byte order mark, and CR LF.
 - A mistake in the description as a whole, such as a missing range, is reported as line 0.

@@ -91,26 +91,49 @@ With steps of 1 Hz and 1 nJ and five limits, a plan takes about 0.05 ms. With 20
 about 1 ms, and the slowest of a thousand took under 50 ms.
 
 ## What's proved
-For every compiled unit and every request:
+The claims are in laser.stet. For every description that's accepted:
+- The unit allows just the setups that satisfy each range and limit **as the text states it**. So
+  "the limits" below are those of the text.
+
+For every unit, current setup, request and effort:
 - The answer, and each setup along the way, is within the ranges and satisfies all the limits.
 - A request that's allowed comes back unchanged.
 - The answer has the locked values. Along the way, a locked setting only ever has its current value
   or the locked one.
-- No allowed setup with the locked values is nearer, and `nothing_fits` means that there's none.
+- No allowed setup with the locked values is nearer, and a tie goes to the lower values.
+  `nothing_fits` means that there's no such setup at all.
 - An order changes one setting at a time, toward its final value and never past it, and ends at
-  the answer.
-- A binding is listed for a setting and a direction just when one step that way isn't allowed. So
-  each value that falls short of the request has one.
-- The list of broken limits is empty just when a setup is allowed.
-- No arithmetic overflows, and no index is out of range.
+  the answer. It has at most `max_changes` changes.
+- If changing each setting once would work, and `max_changes` allows that many, there's an order. It
+  has one change for each setting that differs.
+- A limit is listed as binding, for a setting and a direction, just when one step that way would
+  break it. So each value that falls short of the request has one.
+- The list of broken limits names each one that a setup breaks, and no other. Here and in the
+  bindings, the names are those of the text.
+
+For every call, whatever bytes a description has:
+- It finishes, and doesn't panic. No arithmetic overflows, and no index is out of range.
+
+### Where the proofs stop
+- What a text means is defined in src/meaning.stet, which shares none of the compiler's code. That
+  it matches "Describing a unit" above rests on reading it, and on the tests.
+- They don't say that a well-formed description is accepted. They do say that once its lines are
+  accepted, it's only refused if it allows no setup.
+- They let any request that isn't already allowed end in `out_of_effort`, and set no limit on a
+  call's time or memory.
+- They assume the claims of Stet's standard library. They don't cover the C code on either side of
+  a call, an invalid `priority` or pointer, or running out of memory.
 
 ## What's only tested
-- That the compiled limits mean what the description's text says, and that a description is
-  refused when it should be.
-- That bindings and broken limits have the right names, and that a tie goes to the lower value.
-- That an order is found whenever changing each setting once would work, and that staircases are.
-- That calls finish, and that the default effort is enough for units of a realistic size.
+- That well-formed descriptions are accepted, on random ones that use the whole format. That others
+  are refused, with the right line and message, on examples.
+- That bindings and broken limits come in the right order, and none twice.
+- That staircases are found, with as few changes as taking turns can give. Between a floor and a
+  ceiling on two settings, that's also compared with trying every order that takes no detour.
+- That the default effort is enough for units of a realistic size, and that threads may share one.
 
-The tests compare the library with trying every setup of small random units, and test/hosts.sh runs
-full-sized units from C on several threads. Two assumptions of the search are checked at run time,
-and would abort the process if they were wrong.
+The tests compare the library with trying every setup of random units, whose ranges are narrow but
+may be as high as 2,000,000,000. test/hosts.sh runs four full-sized units from C on several threads,
+and works out for itself which requests should get an order, and how long each should be.
+
+No rule rests on a check at run time.
