@@ -118,3 +118,18 @@ test "plans agree with the model" (seed: u32) {
     }
   }
 }
+
+test "a limit that rules a value out by itself isn't hidden by the long edges of others" {
+  unit = Unit.compile("""
+    rate 1..2_000_000
+    energy 1..400_000
+    length 190..1_000_000
+    average power: rate * energy <= 40_000_000_000
+    pump: rate * energy + 20_000 * energy <= 42_000_000_000
+    chiller: rate * energy + 5000 * rate <= 45_000_000_000
+    stretcher: if length > 15_000 then energy >= 30 * length
+    """)
+
+  request = Request { wanted: setup(1_000_000, 300_000, 500_000), priority: :length_rate_energy }
+  expect unit.plan(setup(1, 1, 190), request, Effort {}).setup == setup(1_000_000, 40_000, 15_000)
+}
