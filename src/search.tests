@@ -97,3 +97,42 @@ test "it gives up when the limits amount to factoring a large number" {
 
   expect search(limits, setup(1, 1, 1), :rate_energy_length) == :gave_up
 }
+
+// With this much to spare, a search that's far slower on some other unit still has effort enough.
+const few_splits = 2500
+
+// Half of these are small.
+fn random_steps(edit rng: random.Rng) -> i32 {
+  i32(1 + (rng.below(2_000_000_000) >> (rng.below(2) * rng.below(20))))
+}
+
+fn random_setup(edit rng: random.Rng) -> Setup {
+  setup(random_steps(edit rng), random_steps(edit rng), random_steps(edit rng))
+}
+
+// Returns a ceiling on a product or a sum, or a band around a wanted value. Half have a premise.
+fn random_ceiling_or_band(edit rng: random.Rng, wanted: Setup) -> Text {
+  var names = copy drawn.setting_names
+  rng.shuffle(edit names)
+  (a, b) = (names[0], names[1])
+  (x, y) = (Int(random_steps(edit rng)), Int(random_steps(edit rng)))
+  middle = drawn.value_of(wanted, a)
+  limit = match rng.below(3) {
+    0 => "{a} * {b} <= {x * y / 5 + 1}"
+    1 => "{y} * {a} + {x} * {b} <= {x * y / 5 + x + y}"
+    else => "{a} <= {1 + rng.below(middle)} or {a} > {middle + x}"
+  }
+
+  if rng.below(2) == 0 { return limit }
+  "if {drawn.pick(edit rng, names)} > {random_steps(edit rng)} then {limit}"
+}
+
+test "ceilings and bands take few splits at the widest ranges, in any order" (seed: u32) {
+  var rng = random.new(seed)
+  wanted = random_setup(edit rng)
+  lines = List.filled_by(1 + rng.below(12), i => "{i}: {random_ceiling_or_band(edit rng, wanted)}")
+  priority = drawn.pick(edit rng, Priority.all)
+
+  // The lowest setup is always allowed. That what's found is the nearest is proved.
+  expect search(lines.join("\n"), wanted, priority, few_splits) is :found(_)
+}
