@@ -33,3 +33,18 @@ pub fn Limit.rules_out(self, region: Region) -> Bool {
 
   @alternatives.all(formula => formula.is_positive_in(region))
 }
+
+// No limit rules out the whole region.
+pub spec fn is_open(limits: [Limit], region: Region) -> Bool {
+  every limit in limits { limit.is_satisfied_in(region) }
+}
+
+// Returns true if one of the limits rules out the whole region.
+pub fn rule_out(limits: [Limit], region: Region) -> Bool {
+  claim result == not is_open(limits, region)
+  claim every setup: Setup {
+    if result and region.has(setup) { not satisfies_all(limits, setup) }
+  }
+
+  limits.any(limit => limit.rules_out(region))
+}

@@ -1,12 +1,13 @@
 // Finds the nearest setup that satisfies some limits, by branch and bound.
 //
 // Regions wait in a queue, ranked by their nearest setups. If the first region's nearest setup
-// satisfies the limits, nothing can beat it. Otherwise that region is halved, and a half is dropped
-// if some limit rules all of it out.
+// satisfies the limits, nothing can beat it. Otherwise that region is cut in two, and a part is
+// dropped if some limit rules all of it out.
 
+import ./cuts
 import ./goals { Goal, Rank }
-import ./limits { Limit, satisfies_all }
-import ./setups { Region, Setting, Setup }
+import ./limits { Limit, is_open, rule_out, satisfies_all }
+import ./setups { Region, Setup }
 
 pub type Outcome = found(Setup) | nothing_fits | gave_up
 
@@ -45,11 +46,12 @@ pub fn nearest(limits: [Limit], region: Region, goal: Goal, max_splits: u32) -> 
 
     candidate = queue.pop(is_nearer) else return :nothing_fits
     setup = goal.nearest_in(candidate.region)
-    if limits.all(limit => limit.holds(setup)) { return :found(setup) }
+    broken = limits.filter(limit => not limit.holds(setup))
+    if broken.is_empty() { return :found(setup) }
     if splits >= max_splits { return :gave_up }
 
     splits += 1
-    (lower, upper) = candidate.region.halves(setting_to_split(limits, candidate, setup))
+    (lower, upper) = cuts.split(candidate.region, setup, broken, goal.priority, candidate.depth)
     offer(edit queue, limits, goal, lower, candidate.depth + 1)
     offer(edit queue, limits, goal, upper, candidate.depth + 1)
   }
@@ -57,11 +59,6 @@ pub fn nearest(limits: [Limit], region: Region, goal: Goal, max_splits: u32) -> 
 
 spec fn is_ranked(candidate: Candidate, goal: Goal) -> Bool {
   candidate.rank == goal.rank(goal.nearest_in(candidate.region))
-}
-
-// No limit rules out the whole region.
-spec fn is_open(limits: [Limit], region: Region) -> Bool {
-  every limit in limits { limit.is_satisfied_in(region) }
 }
 
 spec fn covers(candidates: [Candidate], setup: Setup) -> Bool {
@@ -87,37 +84,6 @@ fn offer(edit queue: Heap<Candidate>, limits: [Limit], goal: Goal, region: Regio
     }
   }
 
-  if limits.any(limit => limit.rules_out(region)) { return }
+  if rule_out(limits, region) { return }
   queue.push(Candidate { region, rank: goal.rank(goal.nearest_in(region)), depth }, is_nearer)
-}
-
-// Chooses the setting that has most effect on a limit that the setup breaks. Any choice would give
-// the same answer, but a poor one can cut the region up along the whole edge of a limit.
-fn setting_to_split(limits: [Limit], candidate: Candidate, setup: Setup) -> Setting {
-  proved require is_open(limits, candidate.region) and candidate.region.has(setup)
-  proved require not satisfies_all(limits, setup)
-
-  region = candidate.region
-  limit = limits[limit_to_follow(limits, setup, candidate.depth)]
-  formula = limit.alternatives.first_where(formula => not formula.is_positive_in(region))
-    else panic("a region that's ruled out isn't queued")
-
-  wide = Setting.all.filter(setting => region.get(setting).low < region.get(setting).high)
-  wide.max_by(setting => formula.swing(region, setting))
-    else panic("a region of one setup that breaks a limit is ruled out")
-}
-
-// Returns the position of a limit that the setup breaks. One that links no settings goes first, as
-// a few splits settle it. The others take turns, since any of them may be what rules a region out.
-fn limit_to_follow(limits: [Limit], setup: Setup, depth: Size) -> Int {
-  proved require not satisfies_all(limits, setup)
-
-  var broken = List<Int>()
-  for index, limit in limits {
-    if limit.holds(setup) { continue }
-    if not limit.alternatives.any(formula => formula.links_settings()) { return index }
-    broken.push(index)
-  }
-
-  broken[depth % broken.size]
 }

@@ -48,9 +48,8 @@ test "a tie in all three settings goes to the lower value of the one that matter
     d: rate + energy + length >= 140
     """
 
-  // A band in each setting takes about 31 splits, and those of the three may multiply.
   priority = each(Priority.all)
-  outcome = search(limits, setup(45, 45, 45), priority, max_splits: 51_200)
+  outcome = search(limits, setup(45, 45, 45), priority)
   expect outcome is :found(best)
     and priority.name.split('_').map(name => drawn.value_of(best, name)) == [40, 50, 50]
 }
@@ -135,4 +134,17 @@ test "ceilings and bands take few splits at the widest ranges, in any order" (se
 
   // The lowest setup is always allowed. That what's found is the nearest is proved.
   expect search(lines.join("\n"), wanted, priority, few_splits) is :found(_)
+}
+
+test "the thresholds of several premises don't multiply the splits" {
+  limits = """
+    a: if rate > 2005 then energy <= 599696421
+    b: energy * length <= 95260938188
+    c: if rate > 12411 then energy <= 92332766 or energy > 1010592211
+    d: if rate > 2530748 then length <= 68958 or length > 112168015
+    """
+
+  // The thresholds cut the rate's range in four, and `b` takes about 70 splits in each part.
+  expect search(limits, setup(56_947_920, 998_033_058, 71_824), :length_energy_rate, 300)
+    == :found(setup(2_530_748, 1_326_310, 71_824))
 }

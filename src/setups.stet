@@ -100,14 +100,18 @@ pub fn Region.changed(self, setting: Setting, span: Span) -> Region {
   }
 }
 
-// Cuts this region in two across one setting.
-pub fn Region.halves(self, setting: Setting) -> (Region, Region) {
-  require @get(setting).low < @get(setting).high
+// Returns this region with one setting held between two values, which may be in either order.
+pub fn Region.slab(self, setting: Setting, a: i32, b: i32) -> Region {
+  @changed(setting, Span.between(a, b))
+}
+
+// Cuts this region in two across one setting, just above `steps`.
+pub fn Region.cut(self, setting: Setting, steps: i32) -> (Region, Region) {
+  require @get(setting).low <= steps < @get(setting).high
 
   Span { low, high } = @get(setting)
-  middle = i32((Int(low) + high).floor_div(2))
-  lower = @changed(setting, Span { low, high: middle })
-  upper = @changed(setting, Span { low: middle + 1, high })
+  lower = @changed(setting, Span { low, high: steps })
+  upper = @changed(setting, Span { low: steps + 1, high })
   (lower, upper)
 }
 
