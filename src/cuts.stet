@@ -8,6 +8,8 @@ import ./goals { Priority }
 import ./limits { Limit, is_open, rule_out }
 import ./setups { Region, Setting, Setup, Span }
 
+const large_prime = 1_000_003
+
 // Splits a region whose nearest setup breaks these limits. `depth` counts the splits that made it.
 pub fn split(
   region: Region,
@@ -74,12 +76,13 @@ fn gap(a: i32, b: i32) -> Int { Int(max(a, b)) - min(a, b) }
 fn middle(a: i32, b: i32) -> i32 { i32((Int(a) + b).floor_div(2)) }
 
 // A limit that links no settings goes first, as a few splits settle it. The others take turns,
-// since any of them may be what rules a region out.
+// since any of them may be what rules a region out. The turns jump about, or else a table's rows
+// would be cut off one at a time.
 fn limit_to_follow(broken: [Limit], depth: Size) -> read Limit {
   proved require not broken.is_empty()
 
   broken.first_where(limit => not limit.alternatives.any(formula => formula.links_settings()))
-    else broken[depth % broken.size]
+    else broken[Int(i128(depth + 1) * large_prime % broken.size)]
 }
 
 // Chooses the setting that has most effect on a formula that the nearest setup doesn't meet.

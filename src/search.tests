@@ -148,3 +148,12 @@ test "the thresholds of several premises don't multiply the splits" {
   expect search(limits, setup(56_947_920, 998_033_058, 71_824), :length_energy_rate, 300)
     == :found(setup(2_530_748, 1_326_310, 71_824))
 }
+
+test "a table takes fewer splits than it has rows" {
+  rows = List.filled_by(400, i => {
+    "{i}: if rate > {9000 * (i + 1)} then energy <= {400_000 / (i + 1)} + 10 * length"
+  })
+
+  expect search(rows.join("\n"), setup(4_000_000, 380_000, 100), :rate_length_energy, 200)
+    == :found(setup(4_000_000, 2000, 100))
+}
