@@ -5,8 +5,8 @@ set -eu
 stet build --lib c laser.stet -o dist/c
 
 build() {
-  cc -O2 -Wall -Wextra -iquote dist/c "hosts/c/$1.c" dist/c/laser_rt.c dist/c/liblaser.a \
-    -pthread -o "dist/$1"
+  cc -O2 -Wall -Wextra -iquote dist/c "hosts/c/$1.c" dist/c/laser_rt.c dist/c/laser_try.c \
+    dist/c/liblaser.a -pthread -o "dist/$1"
 }
 
 # Runs the caller, and compares its status and output with the first argument and standard input.
@@ -48,3 +48,6 @@ END
 
 build check
 dist/check
+
+build growth
+dist/growth
