@@ -5,7 +5,7 @@
 
 enum { rows = 1000, max_row_size = 400, memory_per_byte = 50 };
 
-// Each row has a ceiling and a floor on the same terms, so any two rows imply another limit.
+// Each row has a ceiling and a floor on the same terms, so two rows may imply another limit.
 static void check(const char *terms, const char *premise) {
   static char text[(rows + 1) * max_row_size];
   size_t size = sprintf(text, "rate 1..2000000\nenergy 1..400000\nlength 190..20000\n");
@@ -37,4 +37,11 @@ static void check(const char *terms, const char *premise) {
   laser_free_heap(&heap);
 }
 
-int main(void) { check("rate * energy", ""); }
+int main(void) {
+  const char *terms[] = {"rate", "rate + energy", "rate * energy", "energy * length + rate",
+                         "rate * energy * length"};
+  const char *premises[] = {"", "if length > 300 then ", "if rate > 9 and energy > 9 then "};
+  for (size_t i = 0; i < sizeof terms / sizeof *terms; i++) {
+    for (size_t j = 0; j < sizeof premises / sizeof *premises; j++) check(terms[i], premises[j]);
+  }
+}
