@@ -84,7 +84,7 @@ pub fn compile(description: [u8]) -> Envelope fails BadDescription {
     length: draft.range(:length),
   }
 
-  Envelope(ranges, draft.limits)
+  Envelope { ranges, limits: draft.limits }
 }
 
 fn Draft.add_line(edit self, line: [u8]) {

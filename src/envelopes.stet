@@ -1,6 +1,5 @@
 // Says which setups a unit allows.
 
-import ./implied
 import ./limits { Limit, satisfies_all }
 import ./setups { Region, Setting, Setup, Span }
 
@@ -13,19 +12,7 @@ pub type Ranges = Region
   where [it.rate, it.energy, it.length].all(span => 0 <= span.low and span.high <= max_steps)
 
 // All that a unit's description says: each setting's range, and the limits that link them.
-pub type Envelope {
-  pub readonly ranges: Ranges,
-  pub readonly limits: List<Limit>,
-  // The same limits, and some that follow from them and so shorten a search.
-  pub readonly search_limits: List<Limit>,
-}
-  claim every setup: Setup {
-    satisfies_all(@search_limits, setup) == satisfies_all(@limits, setup)
-  }
-
-pub fn Envelope.new(ranges: Ranges, take limits: List<Limit>) -> Envelope {
-  Envelope { ranges, search_limits: limits + implied.find(limits), limits }
-}
+pub data Envelope { ranges: Ranges, limits: List<Limit> }
 
 pub spec fn Envelope.allows(self, setup: Setup) -> Bool {
   @ranges.rate.low <= setup.rate <= @ranges.rate.high

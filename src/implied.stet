@@ -8,18 +8,36 @@ import ./formulas { Formula, has_several_settings, weighted_sum }
 import ./limits { Limit, satisfies_all }
 import ./setups { Setup }
 
-pub fn find(limits: [Limit]) -> List<Limit> {
+// Chooses one of the limits that a setup breaks. Among a table's rows, the one that's broken by
+// most is the tightest. But unlike limits can't be compared, so at every other depth they take
+// turns.
+pub fn limit_to_pair(broken: [Limit], setup: Setup, depth: Size) -> read Limit {
+  proved require not broken.is_empty()
+
+  claim broken.has(result)
+
+  if depth % 2 == 1 { return broken[depth / 2 % broken.size] }
+  broken.max_by(limit => excess(limit, setup)) else panic("some limit is broken")
+}
+
+fn excess(limit: Limit, setup: Setup) -> i128 {
+  var most: i128 = 0
+  for formula in limit.alternatives { most = max(most, formula.value(setup)) }
+  most
+}
+
+// Pairs one limit with each of the others, since all the pairs would be too many to keep or read.
+pub fn find(first: Limit, limits: [Limit]) -> List<Limit> {
   claim every setup: Setup {
-    if satisfies_all(limits, setup) { satisfies_all(result, setup) }
+    if first.is_satisfied(setup) and satisfies_all(limits, setup) { satisfies_all(result, setup) }
   }
 
+  [f] = first.alternatives else return []
+
   var found = List<Limit>()
-  for index, first in limits {
-    [f] = first.alternatives else continue
-    for second in limits[..index] {
-      [g] = second.alternatives else continue
-      for sum in useful_sums(f, g) { found.push(Limit { name: "", alternatives: [sum] }) }
-    }
+  for second in limits {
+    [g] = second.alternatives else continue
+    for sum in useful_sums(f, g) { found.push(Limit { name: "", alternatives: [sum] }) }
   }
 
   found

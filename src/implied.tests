@@ -2,7 +2,7 @@ import ./conditions
 
 fn implied_by(first: Str, second: Str) -> List<Formula> {
   limits = [first, second].map(text => Limit { name: text, alternatives: conditions.compile(text) })
-  find(limits).flat_map(limit => copy limit.alternatives)
+  find(limits[1], limits).flat_map(limit => copy limit.alternatives)
 }
 
 test "a shared product or a shared sum is canceled" {

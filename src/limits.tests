@@ -9,7 +9,7 @@ fn sample() -> Envelope {
     alternatives: [Formula { rate: 1, constant: -40 }, Formula { rate: -1, constant: 50 }],
   }
 
-  Envelope(Region { rate: span, energy: span, length: span }, [power, band])
+  Envelope { ranges: Region { rate: span, energy: span, length: span }, limits: [power, band] }
 }
 
 test "a setup that's exactly on a limit is allowed" {

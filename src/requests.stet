@@ -39,7 +39,7 @@ pub fn Request.nearest(self, envelope: Envelope, max_splits: u32) -> Outcome {
 
   region = @open_region(envelope.ranges) else return :nothing_fits
   goal = Goal { wanted: @wanted, priority: @priority }
-  search.nearest(envelope.search_limits, region, goal, max_splits)
+  search.nearest(envelope.limits, region, goal, max_splits)
 }
 
 // Returns the part of the ranges that has the locked values, or none if one is out of range.

@@ -6,6 +6,7 @@
 
 import ./cuts
 import ./goals { Goal, Rank }
+import ./implied
 import ./limits { Limit, is_open, rule_out, satisfies_all }
 import ./setups { Region, Setup }
 
@@ -51,7 +52,12 @@ pub fn nearest(limits: [Limit], region: Region, goal: Goal, max_splits: u32) -> 
     if splits >= max_splits { return :gave_up }
 
     splits += 1
-    (lower, upper) = cuts.split(candidate.region, setup, broken, goal.priority, candidate.depth)
+
+    sums = implied.find(implied.limit_to_pair(broken, setup, candidate.depth), limits)
+    if rule_out(sums, candidate.region) { continue }
+
+    in_the_way = broken + sums.filter(sum => not sum.holds(setup))
+    (lower, upper) = cuts.split(candidate.region, setup, in_the_way, goal.priority, candidate.depth)
     offer(edit queue, limits, goal, lower, candidate.depth + 1)
     offer(edit queue, limits, goal, upper, candidate.depth + 1)
   }

@@ -11,7 +11,7 @@ const widest = "rate 1..2000000000\nenergy 1..2000000000\nlength 1..2000000000\n
 // The few splits that this allows make each test a test of speed too.
 fn search(limits: Str, wanted: Setup, priority: Priority, max_splits: u32 = 2000) -> Outcome {
   envelope = descriptions.compile(widest + limits)
-  nearest(envelope.search_limits, envelope.ranges, Goal { wanted, priority }, max_splits)
+  nearest(envelope.limits, envelope.ranges, Goal { wanted, priority }, max_splits)
 }
 
 test "it finds what trying every setup finds" (seed: u32) {
@@ -21,7 +21,7 @@ test "it finds what trying every setup finds" (seed: u32) {
   for priority in Priority.all {
     wanted = sample.random_setup(edit rng)
     best = samples.model_nearest(sample.allowed, wanted, priority)
-    expect nearest(envelope.search_limits, envelope.ranges, Goal { wanted, priority }, 1000)
+    expect nearest(envelope.limits, envelope.ranges, Goal { wanted, priority }, 1000)
       == if best is some(expected) { :found(expected) } else { :nothing_fits }
   }
 }
@@ -156,4 +156,14 @@ test "a table takes fewer splits than it has rows" {
 
   expect search(rows.join("\n"), setup(4_000_000, 380_000, 100), :rate_length_energy, 200)
     == :found(setup(4_000_000, 2000, 100))
+}
+
+test "among many floors and ceilings, the two that meet are soon found" {
+  rows = List.filled_by(50, i => """
+    hot {i}: rate * energy + {i + 1} * length <= {1_000_200 + 200 * i}
+    cold {i}: rate * energy >= {499_999 - i}
+    """)
+
+  expect search(rows.join("\n"), setup(2_000_000, 400_000, 20_000), :length_energy_rate, 200)
+    == :found(setup(1, 499_999, 10_200))
 }
