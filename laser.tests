@@ -133,3 +133,16 @@ test "a limit that rules a value out by itself isn't hidden by the long edges of
   request = Request { wanted: setup(1_000_000, 300_000, 500_000), priority: :length_rate_energy }
   expect unit.plan(setup(1, 1, 190), request, Effort {}).setup == setup(1_000_000, 40_000, 15_000)
 }
+
+test "a floor that has an `if` meets a ceiling as a plain one does" {
+  unit = Unit.compile("""
+    rate 1..2_000_000
+    energy 1..400_000
+    length 190..20_000
+    hot: rate * energy + 1_000_000 * length <= 50_000_000_000
+    cold: if length > 300 then rate * energy >= 38_000_000_000
+    """)
+
+  request = Request { wanted: setup(1_000_000, 39_000, 20_000), priority: :length_rate_energy }
+  expect unit.plan(setup(1, 1, 190), request, Effort {}).setup == setup(1_000_000, 38_000, 12_000)
+}
