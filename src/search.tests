@@ -167,3 +167,40 @@ test "among many floors and ceilings, the two that meet are soon found" {
   expect search(rows.join("\n"), setup(2_000_000, 400_000, 20_000), :length_energy_rate, 200)
     == :found(setup(1, 499_999, 10_200))
 }
+
+// Writes a limit that applies at least wherever a setting is over `threshold`.
+fn conditional(edit rng: random.Rng, limit: Str, setting: Str, threshold: Int) -> Text {
+  match rng.below(4) {
+    0 => limit
+    1 => "if {setting} > {threshold} then {limit}"
+    2 => "if rate > 0 and {setting} > {threshold} then {limit}"
+    else => "{limit} or {setting} <= {threshold}"
+  }
+}
+
+test "a floor and a ceiling meet in few splits, whatever conditions they have" (seed: u32) {
+  var rng = random.new(seed)
+  priority = drawn.pick(edit rng, Priority.all)
+  (first, a, b) = (priority.first.name, priority.second.name, priority.third.name)
+  values = List.filled_by(4, _ => 1 + rng.below(2_000_000))
+  (terms, floor) = if rng.below(2) == 0 {
+    ("{a} * {b}", values[0] * values[1])
+  } else {
+    ("{a} + {b}", values[0] + values[1])
+  }
+
+  // Each step of the first setting lowers the ceiling. At `most`, it's still well above the floor.
+  (step, most) = (4_000_000, 1 + rng.below(1_000_000_000))
+  hot = "{terms} + {step} * {first} < {floor + step * (most + 1)}"
+  limits = """
+    hot: {conditional(edit rng, hot, first, rng.below(most))}
+    cold: {conditional(edit rng, "{terms} >= {floor}", first, rng.below(most))}
+    """
+
+  wanted = setup(2_000_000_000, 2_000_000_000, 2_000_000_000)
+    .changed(priority.second, i32(values[2]))
+    .changed(priority.third, i32(values[3]))
+
+  expect search(limits, wanted, priority, few_splits) is :found(best)
+    and drawn.value_of(best, first) == most
+}
