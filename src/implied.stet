@@ -32,15 +32,28 @@ pub fn find(first: Limit, limits: [Limit]) -> List<Limit> {
     if first.is_satisfied(setup) and satisfies_all(limits, setup) { satisfies_all(result, setup) }
   }
 
-  [f] = first.alternatives else return []
+  f = formula_to_add(first) else return []
 
   var found = List<Limit>()
   for second in limits {
-    [g] = second.alternatives else continue
-    for sum in useful_sums(f, g) { found.push(Limit { name: "", alternatives: [sum] }) }
+    g = formula_to_add(second) else continue
+    for sum in useful_sums(f, g) {
+      found.push(Limit { name: "", alternatives: [sum] + others(first, f) + others(second, g) })
+    }
   }
 
   found
+}
+
+// Takes just one alternative, since two long limits have too many pairs. The last comes after
+// `then`.
+fn formula_to_add(limit: Limit) -> Formula? {
+  limit.alternatives.last_where(formula => formula.links_settings())
+}
+
+// A sum only has to be met where neither limit holds in some other way.
+fn others(limit: Limit, formula: Formula) -> List<Formula> {
+  limit.alternatives.filter(other => other != formula)
 }
 
 fn useful_sums(f: Formula, g: Formula) -> List<Formula> {

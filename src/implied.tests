@@ -13,9 +13,15 @@ test "a shared product or a shared sum is canceled" {
     == conditions.compile("length <= 11")
 }
 
+test "a sum keeps the other alternatives of both limits" {
+  expect implied_by(
+    "rate * energy >= 9 or length > 5",
+    "if rate > 3 then rate * energy + length <= 20",
+  ) == conditions.compile("length <= 11 or rate <= 3 or length > 5")
+}
+
 test "other pairs add nothing" {
   expect implied_by("rate * energy <= 9", "rate * energy + length <= 20").is_empty()
   expect implied_by("rate + energy >= 9", "rate + 2 * energy <= 20").is_empty()
-  expect implied_by("rate * energy >= 9 or length > 5", "rate * energy <= 20").is_empty()
   expect implied_by("7 * rate * energy >= 9", "rate * energy <= 1000000000000000000").is_empty()
 }
