@@ -46,6 +46,12 @@ ask 2 dist/bad.unit 1,1,1 1,1,1 rate,energy,length <<END
 dist/bad.unit:2: rate is multiplied by itself
 END
 
+# A plan that couldn't be written isn't a success. This runs with standard output closed.
+status=0
+dist/ask hosts/c/sample.unit 1000,40,250 100,10,250 rate,energy,length >&- 2>dist/ask.txt || status=$?
+[ "$status" = 2 ]
+grep -q "^can't write the answer: " dist/ask.txt
+
 build check
 dist/check
 
