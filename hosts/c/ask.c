@@ -140,5 +140,9 @@ int main(int argc, char **argv) {
 
   int status = answer(&unit.ok, current, request);
   laser_drop_Unit(&unit.ok);
+  if (fflush(stdout) != 0 || ferror(stdout)) {
+    perror("can't write the answer");
+    return 2;
+  }
   return status;
 }
