@@ -32,17 +32,15 @@ pub fn split(
   }
 
   // Otherwise follow one alternative of a limit, to its edge if it has one, or else halfway.
-  formula = limit_to_follow(broken, depth).alternatives
-      .first_where(one => not one.is_positive_in(region))
+  limit = limit_to_follow(broken, depth)
+  formula = limit.alternatives.first_where(one => not one.is_positive_in(region))
     else panic("a region that's ruled out isn't split")
 
   setting = setting_to_cut(region, nearest, formula)
   Span { low, high } = region.get(setting)
   alone = Limit { name: "", alternatives: [formula] }
-  region.cut(
-    setting,
-    find_edge(region, setting, nearest.get(setting), [alone]) else middle(low, high),
-  )
+  steps = find_edge(region, setting, nearest.get(setting), [alone]) else middle(low, high)
+  region.cut(setting, steps)
 }
 
 // If the limits rule out one value of a setting all across the region, this finds an end of the run

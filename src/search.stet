@@ -53,6 +53,7 @@ pub fn nearest(limits: [Limit], region: Region, goal: Goal, max_splits: u32) -> 
 
     splits += 1
 
+    // Two limits together may rule out what neither does alone.
     sums = implied.find(implied.limit_to_pair(broken, setup, candidate.depth), limits)
     if rule_out(sums, candidate.region) { continue }
 
