@@ -12,6 +12,15 @@ SPEC.md leaves these open. Each has the answer that the library gives today.
 - **When does a limit bind?** When moving one setting of the answer by one step would break it.
 - **May an order take a detour, such as turning the energy down and up again?** No. The customer
   didn't ask for those values, so the library reports no order instead.
+- **If the search runs out of effort, is a refusal better than a setup that may not be the
+  nearest?** It refuses. With steps of 1 Hz and 1 nJ, `rate * energy >= 38_000_000_000` and
+  `rate * energy * length <= 400_000_000_000_000` do that to a request for the longest pulse, though
+  twice the default effort answers it. The alternative is an allowed setup that's marked as inexact.
+- **Does a staircase have to be the shortest?** No, it's the shortest that taking turns gives. On
+  small random units, about one in twenty was longer than it had to be.
+- **May a limit's name look like a condition?** Yes, it's whatever comes before the first colon. So
+  `if length < 300: energy <= 20` is a limit called "if length < 300", which applies at every
+  length. The alternative is to refuse a name that has `<` or `>`, along with "rate > 1 MHz".
 
 ## Rules that always hold
 1. Every setup that I'm given, including each one along the way, satisfies all the limits.
@@ -42,4 +51,5 @@ SPEC.md leaves these open. Each has the answer that the library gives today.
   may have no order or a longer one.
 - A description that allows no setup is refused, unless the search gives up before it can tell.
 - A description is UTF-8, apart from its comments. It may have a byte order mark, and CR LF.
+  Only LF ends a line, so a comment runs on past a form feed or U+2028.
 - A mistake in the description as a whole, such as a missing range, is reported as line 0.

@@ -81,14 +81,17 @@ int main(void) {
   and otherwise tries a staircase of smaller changes. **Each change is a jump:** the values that it
   skips aren't checked, and may lie in a band that a limit with `or` or `if` forbids.
 - **A refusal** is `nothing_fits` if no allowed setup has the locked values, or `out_of_effort` if
-  the search reached `effort.max_splits`. That has only been seen with very fine steps and limits
-  that leave a sliver between them. A higher `max_splits` may then find the answer.
+  the search reached `effort.max_splits`. That has been seen with fine steps, where the nearest
+  setup lies in a sliver between limits. Even a wide window narrows to one, if the setting that
+  matters most closes it. A higher `max_splits` or another priority may then find the answer.
 - `laser_Unit_broken_limits` names the limits that any setup breaks, such as a refused request.
 - Text that the library returns has a size, and no zero byte after it. Threads may share a unit.
-  A `priority` that isn't one of the six aborts the process, as does running out of memory.
+  A `priority` that isn't one of the six aborts the process, as does running out of memory, unless
+  the call is inside `laser_TRY`, which laser_rt.h describes.
 
 With steps of 1 Hz and 1 nJ and five limits, a plan takes about 0.05 ms. With 200 limits it takes
-about 1 ms, and the slowest of a thousand took under 50 ms.
+about 1 ms, and the slowest of a thousand took about 20 ms. With a few limits, a search that reaches
+the default effort takes from 0.3 to 2 s, and more limits make that longer in proportion.
 
 ## What's proved
 The claims are in laser.stet. For every description that's accepted:
@@ -129,8 +132,12 @@ For every call, whatever bytes a description has:
   are refused, with the right line and message, on examples.
 - That bindings and broken limits come in the right order, and none twice.
 - That staircases are found, with as few changes as taking turns can give. Between a floor and a
-  ceiling on two settings, that's also compared with trying every order that takes no detour.
-- That the default effort is enough for units of a realistic size, and that threads may share one.
+  ceiling on two settings, that's also compared with trying every order that takes no detour. With
+  other limits, a shorter staircase may exist.
+- That the default effort is enough for ceilings and bands, and for a floor and a ceiling on the
+  same sum or product, with or without an `if`. It isn't enough for every unit (see NOTES.md).
+- That memory stays in proportion to the description, on tables of 2,000 limits.
+- That threads may share a unit.
 
 The tests compare the library with trying every setup of random units, whose ranges are narrow but
 may be as high as 2,000,000,000. test/hosts.sh runs four full-sized units from C on several threads,
