@@ -53,6 +53,8 @@ pub fn Span.nearest_to(self, steps: i32) -> i32 { steps.clamp(@low, @high) }
 pub data Region { rate: Span, energy: Span, length: Span }
 
 pub fn Region.get(self, setting: Setting) -> Span {
+  claim result == [@rate, @energy, @length][Int(setting)]
+
   match setting {
     :rate => @rate
     :energy => @energy
