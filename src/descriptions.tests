@@ -1,6 +1,6 @@
 import ./setups { Setup }
 
-const ranges = "rate 1..2000\nenergy 0..400\nlength 200..9000\n"
+const ranges = "rate 1..2000\nenergy 0..400\nlength 190..20000\n"
 
 fn refusal(description: [u8]) -> Text {
   _ = compile(description) catch bad { return "{bad.line}: {bad.message}" }
@@ -58,6 +58,22 @@ test "no limit is dropped silently" {
     == "4: expected a setting's range, or a limit's name and a colon, but found `power`"
 
   expect refusal(ranges + "# Power\rpower: rate < 5") == "4: lines have to end in LF or CR LF"
+}
+
+test "a name can't have a comparison, which would be ignored" {
+  line = each(
+    "if length < 300: energy <= 20",
+    "rate * energy <= 40000 peak: 2 * energy <= length",
+    "rate > 1 MHz: energy <= 20",
+  )
+
+  expect refusal(ranges + line) == "4: a limit's name can't have `<` or `>`"
+}
+
+test "a comparison after the colon or in a comment is no part of the name" {
+  line = "above 1 MHz: if rate > 1000 then energy <= 20 # rate > 1 MHz: see manual"
+  expect compile(ranges + line).broken_by(Setup { rate: 1001, energy: 21, length: 250 })
+    == ["above 1 MHz"]
 }
 
 test "no bytes make the compiler panic" (bytes: List<u8>) {
