@@ -62,6 +62,11 @@ export fn Unit.compile(description: [u8]) -> Unit fails BadDescription {
     }
   }
 
+  // No comparison is passed over as part of a name.
+  claim if succeeds {
+    every line in lines { not meaning.has_idle_comparison(meaning.content_of(line)) }
+  }
+
   // A description with no mistake in its lines is only refused if it allows no setup.
   claim every setup: Setup {
     if descriptions.compile(description) succeeds and meaning.allows(lines, setup) { succeeds }

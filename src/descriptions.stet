@@ -61,6 +61,12 @@ pub fn compile(description: [u8]) -> Envelope fails BadDescription {
     }
   }
 
+  claim if succeeds {
+    every line in meaning.lines_of(description) {
+      not meaning.has_idle_comparison(meaning.content_of(line))
+    }
+  }
+
   byte_order_mark: [u8; 3] = [0xef, 0xbb, 0xbf]
   lines = (description.strip_prefix(byte_order_mark) else description).split('\n').list()
 
@@ -94,6 +100,8 @@ fn Draft.add_line(edit self, line: [u8]) {
       @adds_to(old self, setup, meaning.name_of(said), meaning.is_satisfied(said, setup))
     }
   }
+
+  claim if succeeds { not meaning.has_idle_comparison(said) }
 
   (content, _comment) = line.cut('#')
   text = content.trim().utf8() else fail Mistake { message: "the line isn't UTF-8" }

@@ -48,6 +48,13 @@ pub spec fn name_of(content: [u8]) -> [u8] {
   if condition is none { next(tokens_of(content.trim())) } else { name.trim() }
 }
 
+// Says whether a line has a comparison in its name, where it would limit nothing.
+pub spec fn has_idle_comparison(content: [u8]) -> Bool {
+  opaque
+
+  name_of(content).has('<') or name_of(content).has('>')
+}
+
 pub spec fn is_in_range(text: [u8], setup: Setup) -> Bool {
   // Each of these has the tokens from that one on.
   setting = tokens_of(text.trim())
