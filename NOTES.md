@@ -18,9 +18,6 @@ SPEC.md leaves these open. Each has the answer that the library gives today.
   twice the default effort answers it. The alternative is an allowed setup that's marked as inexact.
 - **Does a staircase have to be the shortest?** No, it's the shortest that taking turns gives. On
   small random units, about one in twenty was longer than it had to be.
-- **May a limit's name look like a condition?** Yes, it's whatever comes before the first colon. So
-  `if length < 300: energy <= 20` is a limit called "if length < 300", which applies at every
-  length. The alternative is to refuse a name that has `<` or `>`, along with "rate > 1 MHz".
 
 ## Rules that always hold
 1. Every setup that I'm given, including each one along the way, satisfies all the limits.
@@ -34,6 +31,7 @@ SPEC.md leaves these open. Each has the answer that the library gives today.
 8. If changing each setting once would work, within `max_changes`, I'm given such an order.
 9. The limits that are kept are exactly those that the description's text states.
 10. No description or valid request makes the library panic or loop forever.
+11. A description is never accepted if a limit's name has `<` or `>`.
 
 ## Other rules
 - If two setups are equally near in all three settings, the one with lower values wins, starting

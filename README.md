@@ -34,6 +34,8 @@ settings from most to least important, and any that are locked.
 - Each setting needs a range, which includes both ends and lies within 0..2,000,000,000.
 - A limit is a unique name, a colon, and comparisons (`<`, `<=`, `>`, `>=`) joined by `or`. It may
   begin with `if`, comparisons joined by `and`, and `then`.
+- A limit's name can't have `<` or `>`, since a condition there would be ignored. So write
+  "above 1 MHz", and not "rate > 1 MHz".
 - Each side of a comparison adds and subtracts products of whole numbers and settings. A product
   can't have a setting twice. There's no division, so write `energy / length <= 0.5` as
   `2 * energy <= length`.
@@ -97,6 +99,7 @@ the default effort takes from 0.3 to 2 s, and more limits make that longer in pr
 The claims are in laser.stet. For every description that's accepted:
 - The unit allows just the setups that satisfy each range and limit **as the text states it**. So
   "the limits" below are those of the text.
+- No limit's name has `<` or `>`.
 
 For every unit, current setup, request and effort:
 - The answer, and each setup along the way, is within the ranges and satisfies all the limits.

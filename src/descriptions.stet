@@ -122,6 +122,12 @@ fn Draft.add_limit(edit self, name: Str, condition: Str) {
   }
 
   if name.is_empty() { fail Mistake { message: "the limit has no name" } }
+
+  // Otherwise a condition that's before the colon would be ignored.
+  if name.has('<') or name.has('>') {
+    fail Mistake { message: "a limit's name can't have `<` or `>`" }
+  }
+
   if @names.has(name) or Setting.from_name(name) is not none {
     fail Mistake { message: "the name `{name}` is taken" }
   }
