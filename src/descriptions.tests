@@ -76,6 +76,22 @@ test "a comparison after the colon or in a comment is no part of the name" {
     == ["above 1 MHz"]
 }
 
+// An editor may start a new line at any of these.
+const other_breaks: List<Text> = ["\x0b", "\x0c", "\u{85}", "\u{2028}", "\u{2029}"]
+
+test "a limit can't hide behind another kind of line break" {
+  line = "{each("# note", "old")}{each(other_breaks)}cap: energy <= 20"
+  expect refusal(ranges + line) == "4: lines have to end in LF or CR LF"
+}
+
+test "a break at a line's start or end hides nothing, and nor does a byte of another character" {
+  expect refusal(ranges + "\x0c") == "accepted"
+  expect refusal(ranges + "\x0ccap: energy <= 20\x0c") == "accepted"
+  expect refusal(ranges + "# note{each(other_breaks)}{each("", "\r\n", " \x0b")}") == "accepted"
+  expect refusal(ranges + "# galią riboja aušinimas") == "accepted"
+  expect refusal(concat([ranges, "# wait", [0x85], " more"])) == "accepted"
+}
+
 test "no bytes make the compiler panic" (bytes: List<u8>) {
   _ = refusal(concat([each("", ranges, "rate ", "name: rate <"), bytes]))
 }
