@@ -67,6 +67,11 @@ export fn Unit.compile(description: [u8]) -> Unit fails BadDescription {
     every line in lines { not meaning.has_idle_comparison(meaning.content_of(line)) }
   }
 
+  // No line that the maker may see is read as part of the one above.
+  claim if succeeds {
+    every line in lines { not meaning.looks_like_two(line) }
+  }
+
   // A description with no mistake in its lines is only refused if it allows no setup.
   claim every setup: Setup {
     if descriptions.compile(description) succeeds and meaning.allows(lines, setup) { succeeds }

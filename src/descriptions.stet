@@ -63,7 +63,7 @@ pub fn compile(description: [u8]) -> Envelope fails BadDescription {
 
   claim if succeeds {
     every line in meaning.lines_of(description) {
-      not meaning.has_idle_comparison(meaning.content_of(line))
+      not meaning.has_idle_comparison(meaning.content_of(line)) and not meaning.looks_like_two(line)
     }
   }
 
@@ -101,7 +101,9 @@ fn Draft.add_line(edit self, line: [u8]) {
     }
   }
 
-  claim if succeeds { not meaning.has_idle_comparison(said) }
+  claim if succeeds {
+    not meaning.has_idle_comparison(said) and not meaning.looks_like_two(line)
+  }
 
   (content, _comment) = line.cut('#')
   text = content.trim().utf8() else fail Mistake { message: "the line isn't UTF-8" }

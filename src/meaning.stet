@@ -22,6 +22,35 @@ pub spec fn lines_of(description: [u8]) -> List<List<u8>> {
   (description.strip_prefix([0xef, 0xbb, 0xbf]) else description).parts('\n')
 }
 
+// Says whether an editor may show a line as two that both have text.
+pub spec fn looks_like_two(line: [u8]) -> Bool {
+  any at in 0..line.size {
+    break_size(line, at) > 0
+      and any before in 0..at { is_text(line, before) }
+      and any after in at..line.size { is_text(line, after) }
+  }
+}
+
+// Returns how many bytes there are in the line break that starts here, or 0 if none does.
+pub spec fn break_size(line: [u8], at: Int) -> Int {
+  if appears_at(line, [0x0b], at) or appears_at(line, [0x0c], at) { return 1 }
+  if appears_at(line, [0xc2, 0x85], at) { return 2 }
+  if appears_at(line, [0xe2, 0x80, 0xa8], at) or appears_at(line, [0xe2, 0x80, 0xa9], at) {
+    return 3
+  }
+
+  0
+}
+
+// A byte is text unless it's whitespace, or part of a line break.
+pub spec fn is_text(line: [u8], at: Int) -> Bool {
+  line.get(at) is some(c)
+    and c is not ' ' | '\t' | '\r' | '\n'
+    and break_size(line, at) < 1
+    and break_size(line, at - 1) < 2
+    and break_size(line, at - 2) < 3
+}
+
 // Returns a line without its comment.
 pub spec fn content_of(line: [u8]) -> [u8] {
   opaque
