@@ -31,7 +31,8 @@ SPEC.md leaves these open. Each has the answer that the library gives today.
 8. If changing each setting once would work, within `max_changes`, I'm given such an order.
 9. The limits that are kept are exactly those that the description's text states.
 10. No description or valid request makes the library panic or loop forever.
-11. A description is never accepted if a limit's name has `<` or `>`.
+11. A description is never accepted if a limit's name has `<` or `>`, or if a line has text both
+    before and after a vertical tab, a form feed, U+0085, U+2028 or U+2029.
 
 ## Other rules
 - If two setups are equally near in all three settings, the one with lower values wins, starting
@@ -49,5 +50,8 @@ SPEC.md leaves these open. Each has the answer that the library gives today.
   may have no order or a longer one.
 - A description that allows no setup is refused, unless the search gives up before it can tell.
 - A description is UTF-8, apart from its comments. It may have a byte order mark, and CR LF.
-  Only LF ends a line, so a comment runs on past a form feed or U+2028.
+- In rule 11, text is any byte but ASCII whitespace and those five breaks. They're known by their
+  UTF-8 bytes, even in a comment in another encoding, so the byte 0x85 alone isn't one.
+- One of those breaks at a line's start or end is ignored in a comment. Elsewhere a form feed is
+  whitespace, and the other four are ordinary characters, which only a name may have.
 - A mistake in the description as a whole, such as a missing range, is reported as line 0.

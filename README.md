@@ -39,6 +39,9 @@ settings from most to least important, and any that are locked.
 - Each side of a comparison adds and subtracts products of whole numbers and settings. A product
   can't have a setting twice. There's no division, so write `energy / length <= 0.5` as
   `2 * energy <= length`.
+- Lines end in LF or CR LF. A line is refused, even if it's a comment, if it has text both before
+  and after a CR, a vertical tab, a form feed, U+0085, U+2028 or U+2029, since an editor may show
+  it as two.
 - To keep the arithmetic exact, numbers may come to 10^18, and the factor of
   `rate * energy * length` to 10^9.
 
@@ -100,6 +103,8 @@ The claims are in laser.stet. For every description that's accepted:
 - The unit allows just the setups that satisfy each range and limit **as the text states it**. So
   "the limits" below are those of the text.
 - No limit's name has `<` or `>`.
+- No line has text both before and after a vertical tab, a form feed, U+0085, U+2028 or U+2029.
+  Refusing a bare CR is only tested.
 
 For every unit, current setup, request and effort:
 - The answer, and each setup along the way, is within the ranges and satisfies all the limits.

@@ -3,6 +3,7 @@
 import ./conditions
 import ./envelopes { Envelope, Range, max_steps }
 import ./limits { Limit, satisfies_all }
+import ./breaks { has_inner_break }
 import ./meaning
 import ./setups { Region, Setting, Setup, Span }
 import ./tokens { Mistake, Tokens }
@@ -108,8 +109,11 @@ fn Draft.add_line(edit self, line: [u8]) {
   (content, _comment) = line.cut('#')
   text = content.trim().utf8() else fail Mistake { message: "the line isn't UTF-8" }
 
-  // Otherwise the first comment would hide the rest of a file whose lines end in a bare CR.
-  if line.trim().has('\r') { fail Mistake { message: "lines have to end in LF or CR LF" } }
+  // Otherwise a comment would hide what an editor shows as the lines after it.
+  if line.trim().has('\r') or has_inner_break(line) {
+    fail Mistake { message: "lines have to end in LF or CR LF" }
+  }
+
   if text.is_empty() { return }
 
   (name, rest) = text.cut(':')

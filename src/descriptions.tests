@@ -84,6 +84,12 @@ test "a limit can't hide behind another kind of line break" {
   expect refusal(ranges + line) == "4: lines have to end in LF or CR LF"
 }
 
+test "a break is found in a comment that isn't UTF-8, and beside another break" {
+  gap = each(other_breaks) + each("", " ", "\u{2028}")
+  expect refusal(concat([ranges, "# ", [0xeb], gap, "cap: energy <= 20"]))
+    == "4: lines have to end in LF or CR LF"
+}
+
 test "a break at a line's start or end hides nothing, and nor does a byte of another character" {
   expect refusal(ranges + "\x0c") == "accepted"
   expect refusal(ranges + "\x0ccap: energy <= 20\x0c") == "accepted"
