@@ -1,5 +1,6 @@
 import random
 import ./src/bindings { Direction }
+import ./src/goals { Priority }
 import ./src/requests { Locks }
 import ./src/samples
 import ./src/setups { Setting }
@@ -145,4 +146,50 @@ test "a floor that has an `if` meets a ceiling as a plain one does" {
 
   request = Request { wanted: setup(1_000_000, 39_000, 20_000), priority: :length_rate_energy }
   expect unit.plan(setup(1, 1, 190), request, Effort {}).setup == setup(1_000_000, 38_000, 12_000)
+}
+
+// Asks a unit whose floor and ceiling meet along a curve, at length 10,526.
+fn ask_heat_unit(wanted: Setup, priority: Priority, locks: Locks = Locks {}) -> Plan {
+  unit = Unit.compile("""
+    rate 1000..2000000
+    energy 0..400000
+    length 190..20000
+    floor: rate * energy >= 38_000_000_000
+    heat: rate * energy * length <= 400_000_000_000_000
+    """)
+
+  unit.plan(setup(200_000, 200_000, 250), Request { wanted, priority, locks }, Effort {})
+}
+
+fn heat_stops(settings: [Setting]) -> List<Binding> {
+  settings.map(setting => Binding { limit: "heat", setting, direction: :up })
+}
+
+fn changed_settings(plan: Plan) -> List<Setting>? {
+  plan.order.map(changes => changes.map(change => change.setting))
+}
+
+test "the heat unit gives its longest pulse at the wanted rate" {
+  plan = ask_heat_unit(setup(200_000, 200_000, 20_000), :length_rate_energy)
+  expect plan.setup == setup(200_000, 190_005, 10_526)
+  expect plan.bindings == heat_stops([:rate, :energy, :length])
+  expect changed_settings(plan) == some([:energy, :length])
+}
+
+test "the heat unit gives its longest pulse at the wanted energy" {
+  plan = ask_heat_unit(setup(200_000, 200_000, 20_000), :length_energy_rate)
+  expect plan.setup == setup(190_005, 200_000, 10_526)
+  expect plan.bindings == heat_stops([:rate, :energy, :length])
+  expect changed_settings(plan) == some([:rate, :length])
+}
+
+test "the heat unit gives its longest pulse at a high rate" {
+  plan = ask_heat_unit(setup(1_000_000, 40_000, 12_000), :length_rate_energy)
+  expect plan.setup == setup(1_000_000, 38_001, 10_526)
+  expect plan.bindings == heat_stops([:energy, :length])
+}
+
+test "nothing fits the heat unit if a longer pulse is locked" {
+  wanted = setup(200_000, 200_000, 20_000)
+  expect ask_heat_unit(wanted, :length_rate_energy, Locks { length: true }) fails :nothing_fits
 }
