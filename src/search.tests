@@ -1,6 +1,7 @@
 import random
 import ./descriptions
 import ./drawn
+import ./formulas { max_factor, max_triple_factor }
 import ./goals { Priority }
 import ./samples
 
@@ -203,4 +204,69 @@ test "a floor and a ceiling meet in few splits, whatever conditions they have" (
 
   expect search(limits, wanted, priority, few_splits) is :found(best)
     and drawn.value_of(best, first) == most
+}
+
+test "any request on the heat unit takes few splits, under every priority" (seed: u32) {
+  var rng = random.new(seed)
+  envelope = descriptions.compile("""
+    rate 1000..2000000
+    energy 0..400000
+    length 190..20000
+    floor: rate * energy >= 38_000_000_000
+    heat: rate * energy * length <= 400_000_000_000_000
+    """)
+
+  wanted = setup(i32(rng.below(2_100_000)), i32(rng.below(420_000)), i32(rng.below(21_000)))
+  for priority in Priority.all {
+    outcome = nearest(envelope.limits, envelope.ranges, Goal { wanted, priority }, few_splits)
+    expect outcome is :found(best)
+      and (priority.first != :length or best.length == wanted.length.clamp(190, 10_526))
+  }
+}
+
+// Returns a number from 1 to `most`, which is often far smaller.
+fn random_up_to(edit rng: random.Rng, most: Int) -> Int {
+  1 + (rng.below(most) >> (rng.below(2) * rng.below(30)))
+}
+
+// Writes a comparison of a product with a number, which half of the time are both scaled up.
+fn scaled(edit rng: random.Rng, product: Str, sign: Str, number: Int) -> Text {
+  most = min(max_triple_factor, max_factor / number)
+  factor = if rng.below(2) == 0 { 1 } else { random_up_to(edit rng, most) }
+  "{factor} * {product} {sign} {factor * number}"
+}
+
+test "a floor on any two settings meets a ceiling on all three in few splits" (seed: u32) {
+  var rng = random.new(seed)
+  var names = copy drawn.setting_names
+  rng.shuffle(edit names)
+  (a, b, c) = (names[0], names[1], names[2])
+
+  // `c` can reach `most`. The window there is `y` wide, which is one step of `a` at the highest
+  // `b`.
+  x = 1 + random_up_to(edit rng, 1_000_000_000)
+  y = random_up_to(edit rng, min(2_000_000_000, max_factor / (x + 2)))
+  floor = x * y + rng.below(y)
+  most = random_up_to(edit rng, min(x - 1, max_factor / (floor + y)))
+  least = drawn.pick(edit rng, [1, most])
+
+  cold = scaled(edit rng, "{a} * {b}", ">=", floor)
+  hot = scaled(edit rng, "rate * energy * length", "<=", (floor + y) * most)
+  var lines = [cold, hot].map(limit => conditional(edit rng, limit, c, rng.below(most)))
+  rng.shuffle(edit lines)
+  envelope = descriptions.compile("""
+    {a} 1..2000000000
+    {b} 1..{y}
+    {c} {least}..2000000000
+    one: {lines[0]}
+    other: {lines[1]}
+    """)
+
+  wanted = random_setup(edit rng)
+  reach = drawn.value_of(wanted, c).clamp(least, most)
+  for priority in Priority.all {
+    outcome = nearest(envelope.limits, envelope.ranges, Goal { wanted, priority }, few_splits)
+    expect outcome is :found(best)
+      and (priority.first.name != c or drawn.value_of(best, c) == reach)
+  }
 }
