@@ -13,9 +13,7 @@ SPEC.md leaves these open. Each has the answer that the library gives today.
 - **May an order take a detour, such as turning the energy down and up again?** No. The customer
   didn't ask for those values, so the library reports no order instead.
 - **If the search runs out of effort, is a refusal better than a setup that may not be the
-  nearest?** It refuses. With steps of 1 Hz and 1 nJ, `rate * energy >= 38_000_000_000` and
-  `rate * energy * length <= 400_000_000_000_000` do that to a request for the longest pulse, though
-  twice the default effort answers it. The alternative is an allowed setup that's marked as inexact.
+  nearest?** It refuses. The alternative is an allowed setup that's marked as inexact.
 - **Does a staircase have to be the shortest?** No, it's the shortest that taking turns gives. On
   small random units, about one in twenty was longer than it had to be.
 
@@ -46,6 +44,8 @@ SPEC.md leaves these open. Each has the answer that the library gives today.
 - Of the orders that are found, one with the fewest changes is returned. Priorities play no part.
 - An empty order means that the laser is already there. An order that would have more than
   `max_changes` changes, 1,000 by default, counts as not found.
+- With a floor on the product of any two settings and a ceiling on that of all three, the default
+  effort is enough under every priority, unless the window closes to less than one step of a setting.
 - A staircase's searches have the same `max_splits`. If one reaches it, the plan isn't refused, but
   may have no order or a longer one.
 - A description that allows no setup is refused, unless the search gives up before it can tell.

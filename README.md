@@ -86,9 +86,13 @@ int main(void) {
   and otherwise tries a staircase of smaller changes. **Each change is a jump:** the values that it
   skips aren't checked, and may lie in a band that a limit with `or` or `if` forbids.
 - **A refusal** is `nothing_fits` if no allowed setup has the locked values, or `out_of_effort` if
-  the search reached `effort.max_splits`. That has been seen with fine steps, where the nearest
-  setup lies in a sliver between limits. Even a wide window narrows to one, if the setting that
-  matters most closes it. A higher `max_splits` or another priority may then find the answer.
+  the search reached `effort.max_splits`. A higher `max_splits` or another priority may then find
+  the answer. With fine steps, the search can give up in two places:
+  - Where the window between a floor and a ceiling closes to less than one step of a setting. Even a
+    wide window may do that, when the setting that matters most goes as far as it can.
+  - Where limits meet along a curve, other than a floor and a ceiling on the same sum or product, or
+    a floor on the product of two settings and a ceiling on that of all three. One more term may be
+    enough, as with a floor on `rate * energy + 1000 * length` and a ceiling on all three.
 - `laser_Unit_broken_limits` names the limits that any setup breaks, such as a refused request.
 - Text that the library returns has a size, and no zero byte after it. Threads may share a unit.
   A `priority` that isn't one of the six aborts the process, as does running out of memory, unless
@@ -142,13 +146,14 @@ For every call, whatever bytes a description has:
 - That staircases are found, with as few changes as taking turns can give. Between a floor and a
   ceiling on two settings, that's also compared with trying every order that takes no detour. With
   other limits, a shorter staircase may exist.
-- That the default effort is enough for ceilings and bands, and for a floor and a ceiling on the
-  same sum or product, with or without an `if`. It isn't enough for every unit (see NOTES.md).
+- That the default effort is enough for ceilings and bands, for a floor and a ceiling on the same
+  sum or product, and for a floor on the product of two settings with a ceiling on that of all
+  three, each with or without an `if`. "Calling it" says where it may not be.
 - That memory stays in proportion to the description, on tables of 2,000 limits.
 - That threads may share a unit.
 
 The tests compare the library with trying every setup of random units, whose ranges are narrow but
-may be as high as 2,000,000,000. test/hosts.sh runs four full-sized units from C on several threads,
+may be as high as 2,000,000,000. test/hosts.sh runs five full-sized units from C on several threads,
 and works out for itself which requests should get an order, and how long each should be.
 
 No rule rests on a check at run time.

@@ -5,7 +5,7 @@
 
 import ./formulas { Formula }
 import ./goals { Priority }
-import ./limits { Limit, is_open, rule_out }
+import ./limits { Limit, is_open, rule_out, satisfies_all }
 import ./setups { Region, Setting, Setup, Span }
 
 const large_prime = 1_000_003
@@ -41,6 +41,31 @@ pub fn split(
   alone = Limit { name: "", alternatives: [formula] }
   steps = find_edge(region, setting, nearest.get(setting), [alone]) else middle(low, high)
   region.cut(setting, steps)
+}
+
+// Cuts off the end of a region that has this setup, if the limits rule that end out. Returns none
+// if they rule out all of it.
+pub fn trim(region: Region, nearest: Setup, limits: [Limit]) -> Region? {
+  proved require region.has(nearest)
+
+  claim if result is some(rest) { region.contains(rest) }
+  claim every setup: Setup {
+    if region.has(setup) and satisfies_all(limits, setup) {
+      result is some(rest) and rest.has(setup)
+    }
+  }
+
+  if limits.all(limit => limit.holds(nearest)) { return region }
+  if rule_out(limits, region) { return none }
+
+  for setting in Setting.all {
+    edge = find_edge(region, setting, nearest.get(setting), limits) else continue
+    (lower, upper) = region.cut(setting, edge)
+    if rule_out(limits, lower) { return upper }
+    if rule_out(limits, upper) { return lower }
+  }
+
+  region
 }
 
 // If the limits rule out one value of a setting all across the region, this finds an end of the run

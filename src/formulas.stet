@@ -104,6 +104,89 @@ fn mix(a: Factor, x: Factor, b: Factor, y: Factor) -> Factor? {
   if -max_factor <= sum <= max_factor { Int(sum) } else { none }
 }
 
+// Multiplies this formula by a setting. Returns none if a term would have that setting twice, or if
+// a factor would be too large.
+pub fn Formula.times(self, setting: Setting) -> Formula? {
+  claim every setup: Setup {
+    if result is some(product) and setup.get(setting) >= 0 {
+      not @is_met(setup) or product.is_met(setup)
+    }
+  }
+
+  if @rate_energy_length != 0 { return none }
+
+  match setting {
+    :rate if @rate == 0 and @rate_energy == 0 and @rate_length == 0 => Formula {
+      rate: @constant,
+      rate_energy: @energy,
+      rate_length: @length,
+      rate_energy_length: try TripleFactor.of(@energy_length),
+    }
+    :energy if @energy == 0 and @rate_energy == 0 and @energy_length == 0 => Formula {
+      energy: @constant,
+      rate_energy: @rate,
+      energy_length: @length,
+      rate_energy_length: try TripleFactor.of(@rate_length),
+    }
+    :length if @length == 0 and @rate_length == 0 and @energy_length == 0 => Formula {
+      length: @constant,
+      rate_length: @rate,
+      energy_length: @energy,
+      rate_energy_length: try TripleFactor.of(@rate_energy),
+    }
+    else => none
+  }
+}
+
+// Returns the formula with the smallest factors that's met by the same setups.
+pub fn Formula.reduced(self) -> Formula {
+  claim every setup: Setup { result.is_met(setup) == @is_met(setup) } by {
+    scaling_keeps_sign(self, result, max(1, common_divisor(@factors()[1..])), setup)
+  }
+
+  divisor = common_divisor(@factors()[1..])
+  if divisor <= 1 { return self }
+
+  Formula {
+    constant: @constant.ceil_div(divisor),
+    rate: @rate / divisor,
+    energy: @energy / divisor,
+    length: @length / divisor,
+    rate_energy: @rate_energy / divisor,
+    rate_length: @rate_length / divisor,
+    energy_length: @energy_length / divisor,
+    rate_energy_length: @rate_energy_length / divisor,
+  }
+}
+
+proof fn scaling_keeps_sign(large: Formula, small: Formula, scale: Int, setup: Setup) {
+  require scale > 0, (small.constant - 1) * scale < large.constant <= small.constant * scale
+  require every term in 1..8 { large.factors()[term] == scale * small.factors()[term] }
+
+  claim large.is_met(setup) == small.is_met(setup)
+
+  Setup { rate, energy, length } = setup
+  prove large.exact(rate, energy, length) - large.constant
+    == scale * (small.exact(rate, energy, length) - small.constant)
+}
+
+fn common_divisor(factors: [Factor]) -> Int {
+  claim every factor in factors {
+    if result > 0 { factor % result == 0 } else { factor == 0 }
+  }
+
+  var divisor = 0
+  for at, factor in factors {
+    invariant divisor >= 0 and every done in factors[..at] {
+      if divisor > 0 { done % divisor == 0 } else { done == 0 }
+    }
+
+    divisor = divisor.gcd(factor)
+  }
+
+  divisor
+}
+
 // Returns the most that one setting can change this formula's value within a region.
 pub fn Formula.swing(self, region: Region, setting: Setting) -> i128 {
   var most: i128 = 0

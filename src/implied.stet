@@ -3,10 +3,13 @@
 // The search rules a region out by one limit at a time. Where two limits meet along a whole curve,
 // as a floor and a ceiling on `rate * energy` can, it would have to follow that curve step by step.
 // Adding the two so that their shared terms cancel gives one limit that says where they meet.
+//
+// A floor on `rate * energy` and a ceiling on `rate * energy * length` meet along a curve too, but
+// they only share a term once the floor has been multiplied by `length`.
 
 import ./formulas { Formula, has_several_settings, weighted_sum }
 import ./limits { Limit, satisfies_all }
-import ./setups { Setup }
+import ./setups { Setting, Setup }
 
 // Chooses one of the limits that a setup breaks. Among a table's rows, the one that's broken by
 // most is the tightest. But unlike limits can't be compared, so at every other depth they take
@@ -26,23 +29,36 @@ fn excess(limit: Limit, setup: Setup) -> i128 {
   most
 }
 
+// Sums of two limits as they are, and sums in which one was first multiplied by a setting.
+pub data Sums { plain: List<Limit> = [], multiplied: List<Limit> = [] }
+
 // Pairs one limit with each of the others, since all the pairs would be too many to keep or read.
-pub fn find(first: Limit, limits: [Limit]) -> List<Limit> {
+pub fn find(first: Limit, limits: [Limit]) -> Sums {
   claim every setup: Setup {
-    if first.is_satisfied(setup) and satisfies_all(limits, setup) { satisfies_all(result, setup) }
-  }
-
-  f = formula_to_add(first) else return []
-
-  var found = List<Limit>()
-  for second in limits {
-    g = formula_to_add(second) else continue
-    for sum in useful_sums(f, g) {
-      found.push(Limit { name: "", alternatives: [sum] + others(first, f) + others(second, g) })
+    if first.is_satisfied(setup) and satisfies_all(limits, setup) {
+      satisfies_all(result.plain, setup)
+        and if setup.has_no_negatives() { satisfies_all(result.multiplied, setup) }
     }
   }
 
-  found
+  f = formula_to_add(first) else return Sums {}
+
+  var plain = List<Limit>(), multiplied = List<Limit>()
+  for second in limits {
+    g = formula_to_add(second) else continue
+    for sum in useful_sums(f, g) {
+      plain.push(Limit { name: "", alternatives: [sum] + others(first, f) + others(second, g) })
+    }
+
+    for sum in multiplied_sums(f, g) {
+      multiplied.push(Limit {
+        name: "",
+        alternatives: [sum] + others(first, f) + others(second, g),
+      })
+    }
+  }
+
+  Sums { plain, multiplied }
 }
 
 // Takes just one alternative, since two long limits have too many pairs. The last comes after
@@ -74,6 +90,24 @@ fn useful_sums(f: Formula, g: Formula) -> List<Formula> {
   }
 
   sums
+}
+
+// If just one formula has a term with all three settings, this multiplies the other to cancel it.
+fn multiplied_sums(f: Formula, g: Formula) -> List<Formula> {
+  claim every setup: Setup {
+    if setup.has_no_negatives() and f.is_met(setup) and g.is_met(setup) {
+      every sum in result { sum.is_met(setup) }
+    }
+  }
+
+  if (f.rate_energy_length == 0) == (g.rate_energy_length == 0) { return [] }
+  (pair, triple) = if f.rate_energy_length == 0 { (f, g) } else { (g, f) }
+
+  // Unless both are reduced, the factors of the product or the sum may be too large.
+  reduced = pair.reduced()
+  product =
+    reduced.times(:rate) else reduced.times(:energy) else reduced.times(:length) else return []
+  useful_sums(product, triple.reduced())
 }
 
 // Almost any two limits can cancel one setting, and all those sums would only slow the search.

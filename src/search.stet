@@ -3,8 +3,13 @@
 // Regions wait in a queue, ranked by their nearest setups. If the first region's nearest setup
 // satisfies the limits, nothing can beat it. Otherwise that region is cut in two, and a part is
 // dropped if some limit rules all of it out.
+//
+// Where two limits together rule out one end of a region, the region is ranked by what's left. It's
+// still cut as if it were whole, so this can only save splits. Cutting just what's left would cost
+// some requests more of them, and so turn their answers into refusals.
 
 import ./cuts
+import ./envelopes { Ranges }
 import ./goals { Goal, Rank }
 import ./implied
 import ./limits { Limit, is_open, rule_out, satisfies_all }
@@ -12,15 +17,16 @@ import ./setups { Region, Setup }
 
 pub type Outcome = found(Setup) | nothing_fits | gave_up
 
-// `rank` is that of the region's nearest setup, and `depth` counts the splits that made it.
-data Candidate { region: Region, rank: Rank, depth: Size }
+// `viable` is the part of the region that hasn't been ruled out, and `rank` is that of its nearest
+// setup. `depth` counts the splits that made the region.
+data Candidate { region: Region, viable: Region, rank: Rank, depth: Size }
 
 pub spec fn fits(limits: [Limit], region: Region, setup: Setup) -> Bool {
   region.has(setup) and satisfies_all(limits, setup)
 }
 
 // Gives up if it would have to split more than `max_splits` regions.
-pub fn nearest(limits: [Limit], region: Region, goal: Goal, max_splits: u32) -> Outcome {
+pub fn nearest(limits: [Limit], region: Ranges, goal: Goal, max_splits: u32) -> Outcome {
   claim if result is :found(best) { fits(limits, region, best) }
   claim if fits(limits, region, goal.wanted) { result == :found(goal.wanted) }
   claim every setup: Setup {
@@ -30,7 +36,7 @@ pub fn nearest(limits: [Limit], region: Region, goal: Goal, max_splits: u32) -> 
   }
 
   var queue = Heap<Candidate>(), splits = 0
-  offer(edit queue, limits, goal, region, 0)
+  offer(edit queue, limits, goal, region, region, 0)
 
   loop {
     decreases max_splits - splits
@@ -49,33 +55,45 @@ pub fn nearest(limits: [Limit], region: Region, goal: Goal, max_splits: u32) -> 
     setup = goal.nearest_in(candidate.region)
     broken = limits.filter(limit => not limit.holds(setup))
     if broken.is_empty() { return :found(setup) }
+
+    best = goal.nearest_in(candidate.viable)
+    if best != setup and limits.all(limit => limit.holds(best)) { return :found(best) }
     if splits >= max_splits { return :gave_up }
 
     splits += 1
 
     // Two limits together may rule out what neither does alone.
     sums = implied.find(implied.limit_to_pair(broken, setup, candidate.depth), limits)
-    if rule_out(sums, candidate.region) { continue }
+    if rule_out(sums.plain, candidate.region) { continue }
 
-    in_the_way = broken + sums.filter(sum => not sum.holds(setup))
+    viable = cuts.trim(candidate.viable, best, sums.multiplied) else continue
+    in_the_way = broken + sums.plain.filter(sum => not sum.holds(setup))
     (lower, upper) = cuts.split(candidate.region, setup, in_the_way, goal.priority, candidate.depth)
-    offer(edit queue, limits, goal, lower, candidate.depth + 1)
-    offer(edit queue, limits, goal, upper, candidate.depth + 1)
+    offer(edit queue, limits, goal, lower, viable, candidate.depth + 1)
+    offer(edit queue, limits, goal, upper, viable, candidate.depth + 1)
   }
 }
 
 spec fn is_ranked(candidate: Candidate, goal: Goal) -> Bool {
-  candidate.rank == goal.rank(goal.nearest_in(candidate.region))
+  candidate.region.contains(candidate.viable)
+    and candidate.rank == goal.rank(goal.nearest_in(candidate.viable))
 }
 
 spec fn covers(candidates: [Candidate], setup: Setup) -> Bool {
-  any candidate in candidates { candidate.region.has(setup) }
+  any candidate in candidates { candidate.viable.has(setup) }
 }
 
 fn is_nearer(a: Candidate, b: Candidate) -> Bool { a.rank < b.rank }
 
-// Queues a region, unless some limit rules it out.
-fn offer(edit queue: Heap<Candidate>, limits: [Limit], goal: Goal, region: Region, depth: Size) {
+// Queues a region, unless some limit rules out the part of it that's `within` the other.
+fn offer(
+  edit queue: Heap<Candidate>,
+  limits: [Limit],
+  goal: Goal,
+  region: Region,
+  within: Region,
+  depth: Size,
+) {
   claim if is_heap((old queue).items(), is_nearer) { is_heap(queue.items(), is_nearer) }
   claim every queued in queue.items() {
     (old queue).items().has(queued)
@@ -86,11 +104,14 @@ fn offer(edit queue: Heap<Candidate>, limits: [Limit], goal: Goal, region: Regio
   }
 
   claim every setup: Setup {
-    if covers((old queue).items(), setup) or fits(limits, region, setup) {
+    if covers((old queue).items(), setup) or (fits(limits, region, setup) and within.has(setup)) {
       covers(queue.items(), setup)
     }
   }
 
-  if rule_out(limits, region) { return }
-  queue.push(Candidate { region, rank: goal.rank(goal.nearest_in(region)), depth }, is_nearer)
+  viable = region.overlap(within) else return
+  if rule_out(limits, viable) { return }
+
+  rank = goal.rank(goal.nearest_in(viable))
+  queue.push(Candidate { region, viable, rank, depth }, is_nearer)
 }

@@ -206,8 +206,7 @@ test "a floor and a ceiling meet in few splits, whatever conditions they have" (
     and drawn.value_of(best, first) == most
 }
 
-test "any request on the heat unit takes few splits, under every priority" (seed: u32) {
-  var rng = random.new(seed)
+fn search_heat_unit(wanted: Setup, priority: Priority, max_splits: u32) -> Outcome {
   envelope = descriptions.compile("""
     rate 1000..2000000
     energy 0..400000
@@ -216,12 +215,25 @@ test "any request on the heat unit takes few splits, under every priority" (seed
     heat: rate * energy * length <= 400_000_000_000_000
     """)
 
+  nearest(envelope.limits, envelope.ranges, Goal { wanted, priority }, max_splits)
+}
+
+test "any request on the heat unit takes few splits, under every priority" (seed: u32) {
+  var rng = random.new(seed)
   wanted = setup(i32(rng.below(2_100_000)), i32(rng.below(420_000)), i32(rng.below(21_000)))
   for priority in Priority.all {
-    outcome = nearest(envelope.limits, envelope.ranges, Goal { wanted, priority }, few_splits)
-    expect outcome is :found(best)
+    expect search_heat_unit(wanted, priority, few_splits) is :found(best)
       and (priority.first != :length or best.length == wanted.length.clamp(190, 10_526))
   }
+}
+
+// These take 78 and 89 splits with no multiplied sums, and about 100 if those guide the cuts.
+test "multiplied sums cost a request no splits" {
+  expect search_heat_unit(setup(1_415_690, 400_000, 15_539), :energy_length_rate, 78)
+    == :found(setup(95_002, 400_000, 10_526))
+
+  expect search_heat_unit(setup(1_829_367, 5074, 20_000), :rate_length_energy, 89)
+    == :found(setup(1_829_367, 20_773, 10_525))
 }
 
 // Returns a number from 1 to `most`, which is often far smaller.

@@ -15,6 +15,8 @@ pub fn Setup.get(self, setting: Setting) -> i32 {
   }
 }
 
+pub spec fn Setup.has_no_negatives(self) -> Bool { @rate >= 0 and @energy >= 0 and @length >= 0 }
+
 // Returns this setup with one setting changed.
 pub fn Setup.changed(self, setting: Setting, steps: i32) -> Setup {
   claim every other: Setting {

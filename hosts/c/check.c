@@ -51,6 +51,14 @@ static bool window_holds(Wide rate, Wide energy, Wide length) {
   return rate * energy <= 40000000000 && rate * energy >= 38000000000 && energy <= 500 * length;
 }
 
+static const char heat_limits[] =
+  "floor: rate * energy >= 38_000_000_000\n"
+  "heat: rate * energy * length <= 400_000_000_000_000\n";
+
+static bool heat_holds(Wide rate, Wide energy, Wide length) {
+  return rate * energy >= 38000000000 && rate * energy * length <= 400000000000000;
+}
+
 static const char widest_limits[] =
   "product: rate * energy * length <= 1_000_000_000 * rate * length + 1_000_000_000 * energy\n"
   "sum: rate + energy + length <= 3_000_000_000\n"
@@ -74,6 +82,7 @@ static bool table_holds(Wide rate, Wide energy, Wide length) {
 static const Model models[] = {
   {"fine steps", {2000000, 400000, 20000}, fine_limits, fine_holds, true},
   {"narrow window", {2000000, 400000, 20000}, window_limits, window_holds, false},
+  {"heat", {2000000, 400000, 20000}, heat_limits, heat_holds, false},
   {"widest ranges", {2000000000, 2000000000, 2000000000}, widest_limits, widest_holds, false},
   {"200 limits", {2000000, 400000, 20000}, table_limits, table_holds, false},
 };
