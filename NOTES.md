@@ -1,22 +1,5 @@
 # Notes
 
-## Open questions
-SPEC.md leaves these open. Each has the answer that the library gives today.
-
-- **Does the hardware jump to a new value, or sweep to it?** A change is taken to be a jump, so
-  only the setup after each change is checked. A change may therefore skip over a band that a limit
-  with `or` or `if` forbids. If a setting sweeps, as one on a motor does, this needs another look.
-- **Is "which values matter most" a ranking, or weights?** It's a ranking, since steps of rate,
-  energy and length can't be compared. One step of a setting outweighs any number of steps of
-  those ranked below it.
-- **When does a limit bind?** When moving one setting of the answer by one step would break it.
-- **May an order take a detour, such as turning the energy down and up again?** No. The customer
-  didn't ask for those values, so the library reports no order instead.
-- **If the search runs out of effort, is a refusal better than a setup that may not be the
-  nearest?** It refuses. The alternative is an allowed setup that's marked as inexact.
-- **Does a staircase have to be the shortest?** No, it's the shortest that taking turns gives. On
-  small random units, about one in twenty was longer than it had to be.
-
 ## Rules that always hold
 1. Every setup that I'm given, including each one along the way, satisfies all the limits.
 2. If what I ask for is allowed, I get exactly that.
@@ -33,6 +16,15 @@ SPEC.md leaves these open. Each has the answer that the library gives today.
     before and after a vertical tab, a form feed, U+0085, U+2028 or U+2029.
 
 ## Other rules
+- A change is a jump, so only the setup after it is checked. It may skip over a band that a limit
+  with `or` or `if` forbids.
+- Priorities are a ranking. One step of a setting outweighs any number of steps of those below it.
+- A limit binds when moving one setting of the answer by one step would break it.
+- An order takes no detour, such as turning the energy down and up again. If it would need one,
+  there's no order.
+- A staircase needn't be the shortest, and may be missed, so "no order" doesn't mean that none
+  exists.
+- A search that runs out of effort refuses, and never gives a setup that may not be the nearest.
 - If two setups are equally near in all three settings, the one with lower values wins, starting
   from the setting that matters most.
 - Bindings are listed for any answer at a limit's edge, even an unchanged or a locked value. They

@@ -85,6 +85,9 @@ int main(void) {
 - **An order** lists the setup after each change. It changes each setting once if that's possible,
   and otherwise tries a staircase of smaller changes. **Each change is a jump:** the values that it
   skips aren't checked, and may lie in a band that a limit with `or` or `if` forbids.
+- **"No order" doesn't mean that none exists.** An order takes no detour, and a staircase may be
+  missed, as it was in 11 of 51,735 plans on small drawn units. One that's found needn't be the
+  shortest.
 - **A refusal** is `nothing_fits` if no allowed setup has the locked values, or `out_of_effort` if
   the search reached `effort.max_splits`. A higher `max_splits` or another priority may then find
   the answer. With fine steps, the search can give up in two places:
@@ -145,7 +148,7 @@ For every call, whatever bytes a description has:
 - That bindings and broken limits come in the right order, and none twice.
 - That staircases are found, with as few changes as taking turns can give. Between a floor and a
   ceiling on two settings, that's also compared with trying every order that takes no detour. With
-  other limits, a shorter staircase may exist.
+  other limits, a staircase may be missed, or a shorter one may exist.
 - That the default effort is enough for ceilings and bands, for a floor and a ceiling on the same
   sum or product, and for a floor on the product of two settings with a ceiling on that of all
   three, each with or without an `if`. "Calling it" says where it may not be.
