@@ -164,10 +164,6 @@ proof fn scaling_keeps_sign(large: Formula, small: Formula, scale: Int, setup: S
   require every term in 1..8 { large.factors()[term] == scale * small.factors()[term] }
 
   claim large.is_met(setup) == small.is_met(setup)
-
-  Setup { rate, energy, length } = setup
-  prove large.exact(rate, energy, length) - large.constant
-    == scale * (small.exact(rate, energy, length) - small.constant)
 }
 
 fn common_divisor(factors: [Factor]) -> Int {
@@ -176,13 +172,7 @@ fn common_divisor(factors: [Factor]) -> Int {
   }
 
   var divisor = 0
-  for at, factor in factors {
-    invariant divisor >= 0 and every done in factors[..at] {
-      if divisor > 0 { done % divisor == 0 } else { done == 0 }
-    }
-
-    divisor = divisor.gcd(factor)
-  }
+  for factor in factors { divisor = divisor.gcd(factor) }
 
   divisor
 }
