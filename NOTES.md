@@ -37,7 +37,8 @@
 - An empty order means that the laser is already there. An order that would have more than
   `max_changes` changes, 1,000 by default, counts as not found.
 - With a floor on the product of any two settings and a ceiling on that of all three, the default
-  effort is enough under every priority, unless the window closes to less than one step of a setting.
+  effort is enough under every priority, unless the window closes to less than one step of a
+  setting.
 - A staircase's searches have the same `max_splits`. If one reaches it, the plan isn't refused, but
   may have no order or a longer one.
 - A description that allows no setup is refused, unless the search gives up before it can tell.

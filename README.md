@@ -90,7 +90,7 @@ int main(void) {
   shortest.
 - **A refusal** is `nothing_fits` if no allowed setup has the locked values, or `out_of_effort` if
   the search reached `effort.max_splits`. A higher `max_splits` or another priority may then find
-  the answer. With fine steps, the search can give up in two places:
+  the answer. With fine steps, the search has been seen to give up in two kinds of place:
   - Where the window between a floor and a ceiling closes to less than one step of a setting. Even a
     wide window may do that, when the setting that matters most goes as far as it can.
   - Where limits meet along a curve, other than a floor and a ceiling on the same sum or product, or
