@@ -6,7 +6,8 @@
 3. A value that I've locked is never altered to make the others fit, even for a moment.
 4. No allowed setup that keeps my locks is nearer to my request than the one that I'm given.
 5. I'm only told that nothing fits when nothing does.
-6. An order changes one setting at a time, never overshoots, and ends at the setup that I was given.
+6. An order changes one setting at a time, and ends at the setup that I was given. A change that
+   doesn't park moves toward the setting's final value, and never overshoots.
 7. If I don't get what I asked for, I'm told of a limit that's in the way. Each limit that one
    step would break is named, and no other.
 8. If changing each setting once would work, within `max_changes`, I'm given such an order.
@@ -14,14 +15,27 @@
 10. No description or valid request makes the library panic or loop forever.
 11. A description is never accepted if a limit's name has `<` or `>`, or if a line has text both
     before and after a vertical tab, a form feed, U+0085, U+2028 or U+2029.
+12. A setting that the description says sweeps never passes through a setup that breaks a limit.
+13. A locked setting is never parked, and nothing is parked if changing each setting once would
+    work.
+14. If changing each setting once, or parking, would work within `max_changes`, my plan has an
+    order, however few splits the effort allows.
 
 ## Other rules
-- A change is a jump, so only the setup after it is checked. It may skip over a band that a limit
-  with `or` or `if` forbids.
+- A change is a jump unless its setting sweeps, so only the setup after it is checked. It may skip
+  over a band that a limit with `or` or `if` forbids.
+- A sweep is checked at each whole value after the one that it starts from, against the ranges too.
+  In a staircase, it stops just before the first forbidden one.
 - Priorities are a ranking. One step of a setting outweighs any number of steps of those below it.
 - A limit binds when moving one setting of the answer by one step would break it.
-- An order takes no detour, such as turning the energy down and up again. If it would need one,
-  there's no order.
+- Parking is the only detour, and comes after changing each setting once and after a staircase,
+  even a longer one. In an order that parks, each setting goes straight to its final value, or to
+  its parking value and later straight to its final one. So it's never mixed with a staircase.
+- Only a change to the parking value that's followed by one to the final value is said to park. A
+  move to a final value isn't, and nor is a staircase's stop that happens to be the parking value.
+- With no order, the limits in the way are those broken by the first forbidden setup of any way of
+  changing each differing setting once. There are none if one of those ways is only over the cap.
+- The lines on sweeping and parking affect only the order and the limits in the way.
 - A staircase needn't be the shortest, and may be missed, so "no order" doesn't mean that none
   exists.
 - A search that runs out of effort refuses, and never gives a setup that may not be the nearest.
@@ -31,16 +45,17 @@
   come in the order rate, energy, length, with down before up.
 - A range goes by its setting's name, so no limit may have that name.
 - The current setup affects only the order. It needn't be allowed, but then there's only an order
-  if the first change reaches an allowed setup.
+  if the first change reaches an allowed setup, and sweeps through no other kind.
 - A locked setting that isn't yet at its value goes there in one change.
-- Of the orders that are found, one with the fewest changes is returned. Priorities play no part.
+- Of the orders of one kind that are found, one with the fewest changes is returned. Priorities play
+  no part.
 - An empty order means that the laser is already there. An order that would have more than
   `max_changes` changes, 1,000 by default, counts as not found.
 - With a floor on the product of any two settings and a ceiling on that of all three, the default
   effort is enough under every priority, unless the window closes to less than one step of a
   setting.
 - A staircase's searches have the same `max_splits`. If one reaches it, the plan isn't refused, but
-  may have no order or a longer one.
+  may have no order, a longer one or one that parks.
 - A description that allows no setup is refused, unless the search gives up before it can tell.
 - A description is UTF-8, apart from its comments. It may have a byte order mark, and CR LF.
 - In rule 11, text is any byte but ASCII whitespace and those five breaks. They're known by their
@@ -48,3 +63,5 @@
 - One of those breaks at a line's start or end is ignored in a comment. Elsewhere a form feed is
   whitespace, and the other four are ordinary characters, which only a name may have.
 - A mistake in the description as a whole, such as a missing range, is reported as line 0.
+- A parking value that's outside its range is reported at its own line, wherever the range is. A
+  mistake on a later line is reported instead only if it comes before that range.
