@@ -46,6 +46,17 @@ pub fn Formula.value(self, setup: Setup) -> i128 {
   base + slope * rate
 }
 
+// Returns what each step up of one setting adds to this formula's value.
+pub fn Formula.slope(self, setup: Setup, setting: Setting) -> i128 {
+  claim every steps: i32 {
+    moved = setup.changed(setting, steps)
+    @exact(moved.rate, moved.energy, moved.length)
+      == @exact(setup.rate, setup.energy, setup.length) + result * (steps - setup.get(setting))
+  }
+
+  @value(setup.changed(setting, 1)) - @value(setup.changed(setting, 0))
+}
+
 // A position in `factors`. Its bits 1, 2 and 4 say whether the term has rate, energy and length.
 pub type Term = Int where 0 <= it < 8
 

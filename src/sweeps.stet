@@ -1,0 +1,89 @@
+// Finds the first forbidden setup on a setting's way from one value to another.
+//
+// A formula is a straight line along each setting, so a division says where it stops being met. The
+// work doesn't depend on how many values are crossed.
+
+import ./envelopes { Envelope }
+import ./formulas { Formula }
+import ./limits { Limit }
+import ./setups { Setting, Setup }
+
+// The values that one setting has in turn, from that in `start` to `last`, including both.
+pub data Sweep { start: Setup, setting: Setting, last: i32 }
+
+pub fn Sweep.at(self, steps: i32) -> Setup { @start.changed(@setting, steps) }
+
+fn Sweep.step(self) -> Int {
+  if @last < @start.get(@setting) { -1 } else { 1 }
+}
+
+pub spec fn Sweep.has(self, steps: i32) -> Bool {
+  first = @start.get(@setting)
+  first <= steps <= @last or @last <= steps <= first
+}
+
+// Says whether the sweep has this value before it gets to `stop`, or at all if there's no stop.
+pub spec fn Sweep.has_before(self, steps: i32, stop: i32?) -> Bool {
+  end = stop else return @has(steps)
+  first = @start.get(@setting)
+  first <= steps < end or end < steps <= first
+}
+
+// Returns the first value at which the setup isn't allowed.
+pub fn Sweep.first_forbidden(self, envelope: Envelope) -> i32? {
+  claim if result is some(stop) { @has(stop) and not envelope.allows(@at(stop)) }
+  claim every steps: i32 {
+    if @has_before(steps, result) { envelope.allows(@at(steps)) }
+  }
+
+  if not envelope.ranges.has(@start) { return @start.get(@setting) }
+
+  range = envelope.ranges.get(@setting)
+  var stop: i32? = none
+  if @last < range.low { stop = range.low - 1 }
+  if @last > range.high { stop = range.high + 1 }
+
+  for limit in envelope.limits {
+    stop = Sweep { ..self, last: stop else @last }.first_broken(limit) else stop
+  }
+
+  stop
+}
+
+// Returns the first value at which the limit is broken.
+fn Sweep.first_broken(self, limit: Limit) -> i32? {
+  claim if result is some(stop) { @has(stop) and not limit.is_satisfied(@at(stop)) }
+  claim every steps: i32 {
+    if @has_before(steps, result) { limit.is_satisfied(@at(steps)) }
+  }
+
+  // This takes two passes at most. An alternative that's met again after the first is falling, so
+  // it's met all the rest of the way.
+  var reached = @start.get(@setting)
+  while limit.holds(@at(reached)) {
+    decreases (Int(@last) - reached).abs()
+
+    for formula in limit.alternatives {
+      reached = try Sweep { ..self, start: @at(reached) }.first_unmet(formula)
+    }
+  }
+
+  reached
+}
+
+// Returns the first value at which the formula isn't met.
+fn Sweep.first_unmet(self, formula: Formula) -> i32? {
+  claim if result is some(stop) { @has(stop) and not formula.is_met(@at(stop)) }
+  claim every steps: i32 {
+    if @has_before(steps, result) { formula.is_met(@at(steps)) }
+  }
+
+  (first, room) = (@start.get(@setting), -formula.value(@start))
+  if room < 0 { return first }
+
+  rise = formula.slope(@start, @setting) * @step()
+  if rise <= 0 { return none }
+
+  distance = room / rise + 1
+  if distance > (Int(@last) - first).abs() { none } else { i32(first + distance * @step()) }
+}
