@@ -62,6 +62,13 @@ export fn Unit.compile(description: [u8]) -> Unit fails BadDescription {
     }
   }
 
+  // A setting sweeps just when the text says so.
+  claim every setting: Setting {
+    if succeeds {
+      result.envelope.sweeping.has(setting) == meaning.sweeps(lines, setting.name)
+    }
+  }
+
   // No comparison is passed over as part of a name.
   claim if succeeds {
     every line in lines { not meaning.has_idle_comparison(meaning.content_of(line)) }
@@ -130,6 +137,20 @@ export fn Unit.plan(self, current: Setup, request: Request, effort: Effort) -> P
     Trip { start: current, end: result.setup, locks: request.locks }.is_made_by(@envelope, changes)
       and every change in changes { @envelope.allows(change.setup) }
       and changes.size <= effort.max_changes
+  }
+
+  // A setting that sweeps never passes through a setup that breaks a limit.
+  claim if succeeds and result.order is some(changes) {
+    every i, change in changes {
+      from = if i == 0 { current } else { changes[i - 1].setup }
+      (first, last) = (from.get(change.setting), change.setup.get(change.setting))
+      every steps: i32 {
+        if @envelope.sweeping.has(change.setting)
+            and (first < steps < last or last < steps < first) {
+          @envelope.allows(change.setup.changed(change.setting, steps))
+        }
+      }
+    }
   }
 
   // If changing each setting once would work, there's an order, and it has no more changes than

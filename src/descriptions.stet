@@ -1,4 +1,4 @@
-// Compiles a unit's description, which has a range or a limit on each line.
+// Compiles a unit's description, whose lines give ranges and limits, and say how settings move.
 
 import ./conditions
 import ./envelopes { Envelope, Range, max_steps }
@@ -16,6 +16,7 @@ type Draft {
   ranges: Map<Setting, Range> = Map(),
   names: Set<Text> = Set(),
   limits: List<Limit> = [],
+  sweeping: Set<Setting> = Set(),
 }
 
 // Says that, for one setup, this draft has all that an earlier one did, and one more range or
@@ -24,6 +25,14 @@ spec fn Draft.adds_to(self, earlier: Draft, setup: Setup, name: [u8], is_satisfi
   @allows(setup) == (earlier.allows(setup) and is_satisfied) and every other: Text {
     @is_broken(other, setup)
       == (earlier.is_broken(other, setup) or (other == name and not is_satisfied))
+  }
+}
+
+// Says that the settings move as they did in an earlier draft, apart from what this line says.
+spec fn Draft.moves_as_told(self, earlier: Draft, said: [u8]) -> Bool {
+  every setting: Setting {
+    @sweeping.has(setting)
+      == (earlier.sweeping.has(setting) or meaning.says_sweeps(said, setting.name))
   }
 }
 
@@ -62,6 +71,12 @@ pub fn compile(description: [u8]) -> Envelope fails BadDescription {
     }
   }
 
+  claim every setting: Setting {
+    if succeeds {
+      result.sweeping.has(setting) == meaning.sweeps(meaning.lines_of(description), setting.name)
+    }
+  }
+
   claim if succeeds {
     every line in meaning.lines_of(description) {
       not meaning.has_idle_comparison(meaning.content_of(line)) and not meaning.looks_like_two(line)
@@ -80,6 +95,10 @@ pub fn compile(description: [u8]) -> Envelope fails BadDescription {
       }
     }
 
+    invariant every setting: Setting {
+      draft.sweeping.has(setting) == meaning.sweeps(lines[..index], setting.name)
+    }
+
     draft.add_line(line) catch mistake {
       fail BadDescription { line: index + 1, message: mistake.message }
     }
@@ -91,7 +110,7 @@ pub fn compile(description: [u8]) -> Envelope fails BadDescription {
     length: draft.range(:length),
   }
 
-  Envelope { ranges, limits: draft.limits }
+  Envelope { ranges, limits: draft.limits, sweeping: draft.sweeping }
 }
 
 fn Draft.add_line(edit self, line: [u8]) {
@@ -102,6 +121,7 @@ fn Draft.add_line(edit self, line: [u8]) {
     }
   }
 
+  claim if succeeds { @moves_as_told(old self, said) }
   claim if succeeds {
     not meaning.has_idle_comparison(said) and not meaning.looks_like_two(line)
   }
@@ -117,7 +137,7 @@ fn Draft.add_line(edit self, line: [u8]) {
   if text.is_empty() { return }
 
   (name, rest) = text.cut(':')
-  if rest is some(condition) { @add_limit(name.trim(), condition) } else { @add_range(text) }
+  if rest is some(condition) { @add_limit(name.trim(), condition) } else { @add_fact(text) }
 }
 
 fn Draft.add_limit(edit self, name: Str, condition: Str) {
@@ -142,19 +162,38 @@ fn Draft.add_limit(edit self, name: Str, condition: Str) {
   @names.add(name)
 }
 
-fn Draft.add_range(edit self, text: Str) {
+// Adds a line that's about one setting, and begins with its name.
+fn Draft.add_fact(edit self, text: Str) {
+  proved require text.cut(':').1 is none
+
   spec name = meaning.next(meaning.tokens_of(text.trim()))
   claim every setup: Setup {
-    if succeeds {
-      @adds_to(old self, setup, name, meaning.is_in_range(text, setup))
-    }
+    is_satisfied = meaning.is_about_moving(text) or meaning.is_in_range(text, setup)
+    if succeeds { @adds_to(old self, setup, name, is_satisfied) }
   }
+
+  claim if succeeds { @moves_as_told(old self, text) }
 
   var tokens = Tokens(text)
   setting = Setting.from_name(tokens.peek())
     else fail tokens.unexpected("a setting's range, or a limit's name and a colon")
 
   tokens.demand(setting.name)
+  if tokens.accept("sweeps") {
+    @add_sweep(setting, tokens)
+  } else {
+    @add_range(setting, edit tokens)
+  }
+}
+
+fn Draft.add_sweep(edit self, setting: Setting, tokens: Tokens) {
+  tokens.demand_end()
+  if @sweeping.has(setting) { fail Mistake { message: "{setting.name} already sweeps" } }
+
+  @sweeping.add(setting)
+}
+
+fn Draft.add_range(edit self, setting: Setting, edit tokens: Tokens) {
   low = tokens.number("the lowest value")
   tokens.demand("..")
   high = tokens.number("the highest value")

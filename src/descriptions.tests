@@ -98,6 +98,21 @@ test "a break at a line's start or end hides nothing, and nor does a byte of ano
   expect refusal(concat([ranges, "# wait", [0x85], " more"])) == "accepted"
 }
 
+test "any setting may sweep, and say so anywhere" {
+  expect compile(ranges).sweeping.is_empty()
+  expect compile("length  sweeps # motor: M2\n{ranges}rate sweeps").sweeping
+    == Set.of([Setting.rate, :length])
+}
+
+test "a line on sweeping is refused if it's malformed or repeated" {
+  expect refusal(ranges + "rate sweeps\nrate sweeps") == "5: rate already sweeps"
+  expect refusal(ranges + "length sweeps fast")
+    == "4: expected the end of the line, but found `fast`"
+
+  expect refusal(ranges + "power sweeps")
+    == "4: expected a setting's range, or a limit's name and a colon, but found `power`"
+}
+
 test "no bytes make the compiler panic" (bytes: List<u8>) {
   _ = refusal(concat([each("", ranges, "rate ", "name: rate <"), bytes]))
 }

@@ -1,4 +1,4 @@
-// Says which setups a unit allows.
+// Says which setups a unit allows, and how its settings move.
 
 import ./limits { Limit, satisfies_all }
 import ./setups { Region, Setting, Setup, Span }
@@ -11,8 +11,9 @@ pub type Range = Span where 0 <= it.low and it.high <= max_steps
 pub type Ranges = Region
   where [it.rate, it.energy, it.length].all(span => 0 <= span.low and span.high <= max_steps)
 
-// All that a unit's description says: each setting's range, and the limits that link them.
-pub data Envelope { ranges: Ranges, limits: List<Limit> }
+// All that a unit's description says: each setting's range, the limits that link them, and how the
+// settings move.
+pub data Envelope { ranges: Ranges, limits: List<Limit>, sweeping: Set<Setting> = Set() }
 
 pub spec fn Envelope.allows(self, setup: Setup) -> Bool {
   @ranges.rate.low <= setup.rate <= @ranges.rate.high

@@ -17,6 +17,11 @@ pub spec fn is_broken(lines: [[u8]], name: [u8], setup: Setup) -> Bool {
   }
 }
 
+// Says whether some line says that the setting with this name sweeps.
+pub spec fn sweeps(lines: [[u8]], name: [u8]) -> Bool {
+  any line in lines { says_sweeps(content_of(line), name) }
+}
+
 // This leaves out any byte order mark.
 pub spec fn lines_of(description: [u8]) -> List<List<u8>> {
   (description.strip_prefix([0xef, 0xbb, 0xbf]) else description).parts('\n')
@@ -58,7 +63,7 @@ pub spec fn content_of(line: [u8]) -> [u8] {
   line.cut('#').0.trim()
 }
 
-// A line is blank, or is a limit if it has a colon, or else is a range.
+// A line is blank, or is a limit if it has a colon, or says how a setting moves, or is a range.
 pub spec fn is_satisfied(content: [u8], setup: Setup) -> Bool {
   opaque
 
@@ -66,8 +71,23 @@ pub spec fn is_satisfied(content: [u8], setup: Setup) -> Bool {
   if content.cut(':').1 is some(condition) {
     is_true(condition, setup)
   } else {
-    is_in_range(content, setup)
+    is_about_moving(content) or is_in_range(content, setup)
   }
+}
+
+pub spec fn is_about_moving(text: [u8]) -> Bool {
+  next(after_next(tokens_of(text.trim()))) == "sweeps"
+}
+
+pub spec fn says_sweeps(content: [u8], name: [u8]) -> Bool {
+  opaque
+
+  setting = tokens_of(content.trim())
+  verb = after_next(setting)
+  content.cut(':').1 is none
+    and next(setting) == name
+    and next(verb) == "sweeps"
+    and after_next(verb).is_empty()
 }
 
 pub spec fn name_of(content: [u8]) -> [u8] {

@@ -8,6 +8,7 @@ import ./goals { Goal, Priority }
 import ./requests { Locks }
 import ./search
 import ./setups { Region, Setting, Setup }
+import ./sweeps { is_clear }
 
 // One setting to change, and the whole setup once that's done.
 pub data Change { setting: Setting, setup: Setup }
@@ -20,12 +21,13 @@ pub spec fn Trip.after(self, changes: [Change]) -> Setup {
   if changes.size == 0 { @start } else { changes[changes.size - 1].setup }
 }
 
-// The change moves just its own setting, toward the end and not past it, to an allowed setup. Each
-// locked setting then has either its first value or its last.
+// The change moves just its own setting, toward the end and not past it, to and through allowed
+// setups. Each locked setting then has either its first value or its last.
 pub spec fn Trip.permits(self, envelope: Envelope, from: Setup, change: Change) -> Bool {
   Change { setting, setup } = change
   (before, now, end) = (from.get(setting), setup.get(setting), @end.get(setting))
   envelope.allows(setup)
+    and is_clear(envelope, from, setting, now)
     and setup == from.changed(setting, now)
     and (before < now <= end or end <= now < before)
     and @respects_locks(setup)
@@ -54,23 +56,27 @@ pub spec fn Trip.count_changed(self, setup: Setup) -> Int {
 
 // Says whether some order works that takes each setting straight to its final value.
 pub spec fn Trip.has_direct_order(self, envelope: Envelope) -> Bool {
-  @is_direct(envelope, :rate, :energy)
-    or @is_direct(envelope, :rate, :length)
-    or @is_direct(envelope, :energy, :rate)
-    or @is_direct(envelope, :energy, :length)
-    or @is_direct(envelope, :length, :rate)
-    or @is_direct(envelope, :length, :energy)
+  @is_direct(envelope, :rate, :energy, :length)
+    or @is_direct(envelope, :rate, :length, :energy)
+    or @is_direct(envelope, :energy, :rate, :length)
+    or @is_direct(envelope, :energy, :length, :rate)
+    or @is_direct(envelope, :length, :rate, :energy)
+    or @is_direct(envelope, :length, :energy, :rate)
 }
 
-// The same, for the order that begins with these two settings.
-spec fn Trip.is_direct(self, envelope: Envelope, first: Setting, second: Setting) -> Bool {
+// The same, for the order that takes the settings in this sequence.
+spec fn Trip.is_direct(
+  self,
+  envelope: Envelope,
+  first: Setting,
+  second: Setting,
+  third: Setting,
+) -> Bool {
   after_one = @start.changed(first, @end.get(first))
   after_two = after_one.changed(second, @end.get(second))
-  @may_visit(envelope, after_one) and @may_visit(envelope, after_two) and @may_visit(envelope, @end)
-}
-
-spec fn Trip.may_visit(self, envelope: Envelope, setup: Setup) -> Bool {
-  setup == @start or envelope.allows(setup)
+  is_clear(envelope, @start, first, @end.get(first))
+    and is_clear(envelope, after_one, second, @end.get(second))
+    and is_clear(envelope, after_two, third, @end.get(third))
 }
 
 // Tries each way of taking turns, and returns the first that needs fewest changes.
@@ -104,7 +110,7 @@ fn take_turns(
   claim if result is some(changes) { trip.is_made_by(envelope, changes) }
 
   spec fewest = trip.count_changed(trip.end)
-  spec is_direct = trip.is_direct(envelope, turns.first, turns.second)
+  spec is_direct = trip.is_direct(envelope, turns.first, turns.second, turns.third)
   claim if result is some(changes) { fewest <= changes.size <= max(max_changes, 0) }
   claim if is_direct and fewest <= max_changes {
     result is some(changes) and changes.size == fewest
@@ -146,13 +152,23 @@ fn advance(
 
   // If it may go all the way, it does, however little effort there is.
   spec furthest = from.changed(setting, trip.end.get(setting))
-  claim if furthest != from and envelope.allows(furthest) { result == furthest }
+  claim if furthest != from and is_clear(envelope, from, setting, trip.end.get(setting)) {
+    result == furthest
+  }
 
   to = from.changed(setting, trip.end.get(setting))
   if to == from { return none }
 
   // A locked setting goes straight to its value, since a stop on the way would alter it.
-  line = Region.between(if trip.locks.has(setting) { to } else { from }, to)
+  is_locked = trip.locks.has(setting)
+  if envelope.sweeping.has(setting) {
+    forbidden = sweeps.first_forbidden(envelope, from, setting, to.get(setting)) else return to
+    step_back = if forbidden.get(setting) > from.get(setting) { -1 } else { 1 }
+    next = from.changed(setting, i32(forbidden.get(setting) + step_back))
+    return if is_locked or next == from { none } else { next }
+  }
+
+  line = Region.between(if is_locked { to } else { from }, to)
   goal = Goal { wanted: to, priority: :rate_energy_length }
   outcome = search.nearest(envelope.limits, try line.overlap(envelope.ranges), goal, max_splits)
   if outcome is :found(next) and next != from { next } else { none }

@@ -55,6 +55,32 @@ test "a change may jump over a forbidden band" {
   expect stops("band: rate < 40 or rate > 50", (30, 1, 1), (60, 1, 1)) == some([(60, 1, 1)])
 }
 
+test "a setting that sweeps only crosses a band where it's open" {
+  band = "rate sweeps\nband: if energy > 10 then rate < 40 or rate > 50"
+  expect stops(band, (30, 20, 1), (60, 20, 1)) is none
+  expect stops(band, (30, 20, 1), (60, 10, 1)) == some([(30, 10, 1), (60, 10, 1)])
+  expect stops(band, (60, 10, 1), (30, 20, 1)) == some([(30, 10, 1), (30, 20, 1)])
+  expect stops(band, (30, 20, 1), (60, 20, 1), Locks { rate: true }) is none
+}
+
+test "a sweep's first value doesn't have to be allowed, but the next one does" {
+  band = "rate sweeps\nband: rate < 40 or rate > 50"
+  expect stops(band, (50, 1, 1), (60, 1, 1)) == some([(60, 1, 1)])
+  expect stops(band, (49, 1, 1), (60, 1, 1)) is none
+  expect stops(band, (0, 1, 1), (5, 1, 1)) == some([(5, 1, 1)])
+  expect stops(band, (each(-1, i32.min_value()), 1, 1), (5, 1, 1)) is none
+}
+
+test "a staircase of sweeps takes no search, and a locked one never stops on the way" {
+  envelope = descriptions.compile(
+    "rate 1..2000\nenergy 0..400\nlength 1..9\nrate sweeps\nenergy sweeps\n{window}"
+  )
+
+  trip = Trip { start: setup((400, 10, 1)), end: setup((100, 40, 1)), locks: Locks {} }
+  expect find(envelope, trip, 100, 0)?.size == 4
+  expect find(envelope, Trip { ..trip, locks: Locks { rate: true } }, 100, 0) is none
+}
+
 test "there's no order if it would take a detour" {
   limits = "a: if rate > 50 then length > 50\nb: if length > 50 and energy > 9 then rate > 50"
   expect stops(limits, (50, 9, 50), (51, 9, 51)) is not none

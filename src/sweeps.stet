@@ -8,29 +8,77 @@ import ./formulas { Formula }
 import ./limits { Limit }
 import ./setups { Setting, Setup }
 
-// The values that one setting has in turn, from that in `start` to `last`, including both.
-pub data Sweep { start: Setup, setting: Setting, last: i32 }
+// Says whether a setting has this value on its way to another, or when it gets there. The value
+// that it starts from doesn't count.
+pub spec fn visits(envelope: Envelope, from: Setup, setting: Setting, to: i32, steps: i32) -> Bool {
+  before = from.get(setting)
+  (before < steps <= to or to <= steps < before) and (envelope.sweeping.has(setting) or steps == to)
+}
 
-pub fn Sweep.at(self, steps: i32) -> Setup { @start.changed(@setting, steps) }
+// Says whether each setup that a change reaches or passes through is allowed.
+pub spec fn is_clear(envelope: Envelope, from: Setup, setting: Setting, to: i32) -> Bool {
+  every steps: i32 {
+    if visits(envelope, from, setting, to, steps) { envelope.allows(from.changed(setting, steps)) }
+  }
+}
+
+// Says whether this is the first forbidden setup that a change reaches or passes through.
+pub spec fn is_first_forbidden(
+  envelope: Envelope,
+  from: Setup,
+  setting: Setting,
+  to: i32,
+  setup: Setup,
+) -> Bool {
+  stop = setup.get(setting)
+  setup == from.changed(setting, stop)
+    and visits(envelope, from, setting, to, stop)
+    and not envelope.allows(setup)
+    and every steps: i32 {
+      if visits(envelope, from, setting, stop, steps) and steps != stop {
+        envelope.allows(from.changed(setting, steps))
+      }
+    }
+}
+
+// Returns the first forbidden setup that a change would reach or pass through.
+pub fn first_forbidden(envelope: Envelope, from: Setup, setting: Setting, to: i32) -> Setup? {
+  claim (result is none) == is_clear(envelope, from, setting, to)
+  claim if result is some(setup) { is_first_forbidden(envelope, from, setting, to, setup) }
+
+  before = from.get(setting)
+  if to == before { return none }
+
+  after_one_step = if to > before { before + 1 } else { before - 1 }
+  first = if envelope.sweeping.has(setting) { after_one_step } else { to }
+  sweep = Sweep { start: from.changed(setting, first), setting, last: to }
+  sweep.at(try sweep.first_forbidden(envelope))
+}
+
+// The values that one setting has in turn, from that in `start` to `last`, including both. A jump
+// has just one.
+data Sweep { start: Setup, setting: Setting, last: i32 }
+
+fn Sweep.at(self, steps: i32) -> Setup { @start.changed(@setting, steps) }
 
 fn Sweep.step(self) -> Int {
   if @last < @start.get(@setting) { -1 } else { 1 }
 }
 
-pub spec fn Sweep.has(self, steps: i32) -> Bool {
+spec fn Sweep.has(self, steps: i32) -> Bool {
   first = @start.get(@setting)
   first <= steps <= @last or @last <= steps <= first
 }
 
 // Says whether the sweep has this value before it gets to `stop`, or at all if there's no stop.
-pub spec fn Sweep.has_before(self, steps: i32, stop: i32?) -> Bool {
+spec fn Sweep.has_before(self, steps: i32, stop: i32?) -> Bool {
   end = stop else return @has(steps)
   first = @start.get(@setting)
   first <= steps < end or end < steps <= first
 }
 
 // Returns the first value at which the setup isn't allowed.
-pub fn Sweep.first_forbidden(self, envelope: Envelope) -> i32? {
+fn Sweep.first_forbidden(self, envelope: Envelope) -> i32? {
   claim if result is some(stop) { @has(stop) and not envelope.allows(@at(stop)) }
   claim every steps: i32 {
     if @has_before(steps, result) { envelope.allows(@at(steps)) }
@@ -61,7 +109,7 @@ fn Sweep.first_broken(self, limit: Limit) -> i32? {
   // it's met all the rest of the way.
   var reached = @start.get(@setting)
   while limit.holds(@at(reached)) {
-    decreases (Int(@last) - reached).abs()
+    decreases (@last - Int(reached)) * @step()
 
     for formula in limit.alternatives {
       reached = try Sweep { ..self, start: @at(reached) }.first_unmet(formula)
@@ -85,5 +133,5 @@ fn Sweep.first_unmet(self, formula: Formula) -> i32? {
   if rise <= 0 { return none }
 
   distance = room / rise + 1
-  if distance > (Int(@last) - first).abs() { none } else { i32(first + distance * @step()) }
+  if distance > (@last - Int(first)) * @step() { none } else { i32(first + distance * @step()) }
 }
