@@ -69,6 +69,16 @@ export fn Unit.compile(description: [u8]) -> Unit fails BadDescription {
     }
   }
 
+  // A setting has a parking value just when the text gives it that one.
+  claim every setting: Setting {
+    every steps: i32 {
+      if succeeds {
+        (result.envelope.parking.get(setting) == steps)
+          == meaning.parks_at(lines, setting.name, steps)
+      }
+    }
+  }
+
   // No comparison is passed over as part of a name.
   claim if succeeds {
     every line in lines { not meaning.has_idle_comparison(meaning.content_of(line)) }

@@ -17,6 +17,14 @@ type Draft {
   names: Set<Text> = Set(),
   limits: List<Limit> = [],
   sweeping: Set<Setting> = Set(),
+  parking: Map<Setting, Parking> = Map(),
+}
+
+// A parking value may come before its range, so it keeps its line until it can be checked.
+data Parking { steps: i32, line: Int }
+
+spec fn Draft.parks_at(self, setting: Setting, steps: i32) -> Bool {
+  @parking.get(setting) is some(parking) and parking.steps == steps
 }
 
 // Says that, for one setup, this draft has all that an earlier one did, and one more range or
@@ -32,7 +40,11 @@ spec fn Draft.adds_to(self, earlier: Draft, setup: Setup, name: [u8], is_satisfi
 spec fn Draft.moves_as_told(self, earlier: Draft, said: [u8]) -> Bool {
   every setting: Setting {
     @sweeping.has(setting)
-      == (earlier.sweeping.has(setting) or meaning.says_sweeps(said, setting.name))
+        == (earlier.sweeping.has(setting) or meaning.says_sweeps(said, setting.name))
+      and every steps: i32 {
+        @parks_at(setting, steps)
+          == (earlier.parks_at(setting, steps) or meaning.says_parks_at(said, setting.name, steps))
+      }
   }
 }
 
@@ -77,6 +89,15 @@ pub fn compile(description: [u8]) -> Envelope fails BadDescription {
     }
   }
 
+  claim every setting: Setting {
+    every steps: i32 {
+      if succeeds {
+        (result.parking.get(setting) == steps)
+          == meaning.parks_at(meaning.lines_of(description), setting.name, steps)
+      }
+    }
+  }
+
   claim if succeeds {
     every line in meaning.lines_of(description) {
       not meaning.has_idle_comparison(meaning.content_of(line)) and not meaning.looks_like_two(line)
@@ -99,21 +120,34 @@ pub fn compile(description: [u8]) -> Envelope fails BadDescription {
       draft.sweeping.has(setting) == meaning.sweeps(lines[..index], setting.name)
     }
 
-    draft.add_line(line) catch mistake {
+    invariant every setting: Setting {
+      every steps: i32 {
+        draft.parks_at(setting, steps) == meaning.parks_at(lines[..index], setting.name, steps)
+      }
+    }
+
+    draft.add_line(line, index + 1) catch mistake {
+      draft.check_parking()  // A mistake on an earlier line comes first.
       fail BadDescription { line: index + 1, message: mistake.message }
     }
   }
 
+  draft.check_parking()
   ranges = Region {
     rate: draft.range(:rate),
     energy: draft.range(:energy),
     length: draft.range(:length),
   }
 
-  Envelope { ranges, limits: draft.limits, sweeping: draft.sweeping }
+  var parking = Map<Setting, i32>()
+  for setting in Setting.all {
+    if draft.parking.get(setting) is some(place) { parking[setting] = place.steps }
+  }
+
+  Envelope { ranges, limits: draft.limits, sweeping: draft.sweeping, parking }
 }
 
-fn Draft.add_line(edit self, line: [u8]) {
+fn Draft.add_line(edit self, line: [u8], line_number: Int) {
   spec said = meaning.content_of(line)
   claim every setup: Setup {
     if succeeds {
@@ -137,7 +171,11 @@ fn Draft.add_line(edit self, line: [u8]) {
   if text.is_empty() { return }
 
   (name, rest) = text.cut(':')
-  if rest is some(condition) { @add_limit(name.trim(), condition) } else { @add_fact(text) }
+  if rest is some(condition) {
+    @add_limit(name.trim(), condition)
+  } else {
+    @add_fact(text, line_number)
+  }
 }
 
 fn Draft.add_limit(edit self, name: Str, condition: Str) {
@@ -163,7 +201,7 @@ fn Draft.add_limit(edit self, name: Str, condition: Str) {
 }
 
 // Adds a line that's about one setting, and begins with its name.
-fn Draft.add_fact(edit self, text: Str) {
+fn Draft.add_fact(edit self, text: Str, line_number: Int) {
   proved require text.cut(':').1 is none
 
   spec name = meaning.next(meaning.tokens_of(text.trim()))
@@ -181,6 +219,8 @@ fn Draft.add_fact(edit self, text: Str) {
   tokens.demand(setting.name)
   if tokens.accept("sweeps") {
     @add_sweep(setting, tokens)
+  } else if tokens.accept("parks") {
+    @add_parking(setting, edit tokens, line_number)
   } else {
     @add_range(setting, edit tokens)
   }
@@ -191,6 +231,29 @@ fn Draft.add_sweep(edit self, setting: Setting, tokens: Tokens) {
   if @sweeping.has(setting) { fail Mistake { message: "{setting.name} already sweeps" } }
 
   @sweeping.add(setting)
+}
+
+fn Draft.add_parking(edit self, setting: Setting, edit tokens: Tokens, line: Int) {
+  tokens.demand("at")
+  steps = tokens.number("the parking value")
+  tokens.demand_end()
+
+  if steps > max_steps { fail Mistake { message: "{steps} is over {max_steps}" } }
+  if @parking.has(setting) {
+    fail Mistake { message: "{setting.name} already has a parking value" }
+  }
+
+  @parking[setting] = Parking { steps: i32(steps), line }
+}
+
+// Refuses the first parking value that's outside its setting's range, of the ranges so far.
+fn Draft.check_parking(self) {
+  for setting, parking in @parking {
+    if @ranges.get(setting) is some(range) and not range.has(parking.steps) {
+      message = "{parking.steps} is outside the range of {setting.name}"
+      fail BadDescription { line: parking.line, message }
+    }
+  }
 }
 
 fn Draft.add_range(edit self, setting: Setting, edit tokens: Tokens) {

@@ -113,6 +113,45 @@ test "a line on sweeping is refused if it's malformed or repeated" {
     == "4: expected a setting's range, or a limit's name and a colon, but found `power`"
 }
 
+test "any setting may park anywhere in its range, and say so anywhere" {
+  expect compile(ranges).parking.is_empty()
+  expect compile("length parks at 20_000\n{ranges}energy parks at 0 # off").parking
+    == Map.of_pairs([(Setting.length, i32(20_000)), (:energy, 0)])
+}
+
+test "a line on parking is refused if it's malformed or repeated" {
+  expect refusal(ranges + "rate parks at 5\nrate parks at 5")
+    == "5: rate already has a parking value"
+  expect refusal(ranges + "rate parks 5") == "4: expected `at`, but found `5`"
+  expect refusal(ranges + "rate parks at")
+    == "4: expected the parking value, but found the end of the line"
+
+  expect refusal(ranges + "rate parks at -1") == "4: expected the parking value, but found `-`"
+  expect refusal(ranges + "rate parks at 5 kHz")
+    == "4: expected the end of the line, but found `kHz`"
+}
+
+test "a parking value outside its range is refused at its own line" {
+  expect refusal(ranges + "length parks at 189") == "4: 189 is outside the range of length"
+  expect refusal("length parks at 20001\n" + ranges) == "1: 20001 is outside the range of length"
+  expect refusal("energy parks at 4294967296\n" + ranges) == "1: 4294967296 is over 2000000000"
+}
+
+test "a parking value outside its range comes before the mistakes that follow both" {
+  later = each("rate parks at 0", "nonsense", "")
+  expect refusal("length parks at 1\nlength 5..9\nrate 1..9\n{later}")
+    == "1: 1 is outside the range of length"
+
+  expect refusal("length parks at 1\nrate 1..9\nenergy 1..9") == "0: length has no range"
+}
+
+test "a line with a colon is a limit, whatever its name says" {
+  envelope = compile(ranges + "length sweeps: length <= 9000\nrate parks at 5: rate >= 5")
+  expect envelope.sweeping.is_empty() and envelope.parking.is_empty()
+  expect envelope.broken_by(Setup { rate: 4, energy: 0, length: 9001 })
+    == ["length sweeps", "rate parks at 5"]
+}
+
 test "no bytes make the compiler panic" (bytes: List<u8>) {
-  _ = refusal(concat([each("", ranges, "rate ", "name: rate <"), bytes]))
+  _ = refusal(concat([each("", ranges, "rate ", "name: rate <", "rate parks at "), bytes]))
 }

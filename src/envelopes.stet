@@ -13,7 +13,12 @@ pub type Ranges = Region
 
 // All that a unit's description says: each setting's range, the limits that link them, and how the
 // settings move.
-pub data Envelope { ranges: Ranges, limits: List<Limit>, sweeping: Set<Setting> = Set() }
+pub data Envelope {
+  ranges: Ranges,
+  limits: List<Limit>,
+  sweeping: Set<Setting> = Set(),
+  parking: Map<Setting, i32> = Map(),
+}
 
 pub spec fn Envelope.allows(self, setup: Setup) -> Bool {
   @ranges.rate.low <= setup.rate <= @ranges.rate.high

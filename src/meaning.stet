@@ -22,6 +22,11 @@ pub spec fn sweeps(lines: [[u8]], name: [u8]) -> Bool {
   any line in lines { says_sweeps(content_of(line), name) }
 }
 
+// Says whether some line says that the setting with this name parks at this value.
+pub spec fn parks_at(lines: [[u8]], name: [u8], steps: Int) -> Bool {
+  any line in lines { says_parks_at(content_of(line), name, steps) }
+}
+
 // This leaves out any byte order mark.
 pub spec fn lines_of(description: [u8]) -> List<List<u8>> {
   (description.strip_prefix([0xef, 0xbb, 0xbf]) else description).parts('\n')
@@ -76,7 +81,8 @@ pub spec fn is_satisfied(content: [u8], setup: Setup) -> Bool {
 }
 
 pub spec fn is_about_moving(text: [u8]) -> Bool {
-  next(after_next(tokens_of(text.trim()))) == "sweeps"
+  verb = next(after_next(tokens_of(text.trim())))
+  verb == "sweeps" or verb == "parks"
 }
 
 pub spec fn says_sweeps(content: [u8], name: [u8]) -> Bool {
@@ -88,6 +94,21 @@ pub spec fn says_sweeps(content: [u8], name: [u8]) -> Bool {
     and next(setting) == name
     and next(verb) == "sweeps"
     and after_next(verb).is_empty()
+}
+
+pub spec fn says_parks_at(content: [u8], name: [u8], steps: Int) -> Bool {
+  opaque
+
+  setting = tokens_of(content.trim())
+  verb = after_next(setting)
+  at = after_next(verb)
+  value = after_next(at)
+  content.cut(':').1 is none
+    and next(setting) == name
+    and next(verb) == "parks"
+    and next(at) == "at"
+    and number(next(value)) == steps
+    and after_next(value).is_empty()
 }
 
 pub spec fn name_of(content: [u8]) -> [u8] {
