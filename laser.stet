@@ -9,6 +9,7 @@ import ./src/descriptions { BadDescription }
 import ./src/envelopes { Envelope }
 import ./src/meaning
 import ./src/orders { Change, Trip }
+import ./src/parking
 import ./src/requests { Request }
 import ./src/setups { Setting, Setup }
 
@@ -142,9 +143,11 @@ export fn Unit.plan(self, current: Setup, request: Request, effort: Effort) -> P
     }
   }
 
-  // Each setup along the way satisfies all the limits, and the changes lead to the answer.
+  // Each setup along the way satisfies all the limits, and the changes lead to the answer with no
+  // detour but parking.
   claim if succeeds and result.order is some(changes) {
-    Trip { start: current, end: result.setup, locks: request.locks }.is_made_by(@envelope, changes)
+    trip = Trip { start: current, end: result.setup, locks: request.locks }
+    (trip.is_made_by(@envelope, changes) or parking.is_order(@envelope, trip, changes))
       and every change in changes { @envelope.allows(change.setup) }
       and changes.size <= effort.max_changes
   }
@@ -173,6 +176,33 @@ export fn Unit.plan(self, current: Setup, request: Request, effort: Effort) -> P
     }
   }
 
+  // A locked setting is never parked, and only ever has its current value or the locked one.
+  claim if succeeds and result.order is some(changes) {
+    trip = Trip { start: current, end: request.wanted, locks: request.locks }
+    every change in changes {
+      trip.respects_locks(change.setup) and not (change.parks and request.locks.has(change.setting))
+    }
+  }
+
+  // Nothing is parked if changing each setting once would work, whatever the effort.
+  claim if succeeds and result.order is some(changes) {
+    trip = Trip { start: current, end: result.setup, locks: request.locks }
+    if trip.has_direct_order(@envelope) {
+      every change in changes { not change.parks }
+    }
+  }
+
+  // If parking would work, there's an order. If that one parks, it has the fewest changes that can.
+  claim every other: List<Change> {
+    if succeeds and other.size <= effort.max_changes {
+      trip = Trip { start: current, end: result.setup, locks: request.locks }
+      if parking.is_order(@envelope, trip, other) {
+        result.order is some(changes)
+          and (changes.size <= other.size or every change in changes { not change.parks })
+      }
+    }
+  }
+
   // Each limit that one step would break is listed for that step, and no other is.
   claim every binding: Binding {
     if succeeds {
@@ -197,6 +227,10 @@ export fn Unit.plan(self, current: Setup, request: Request, effort: Effort) -> P
   }
 
   trip = Trip { start: current, end: setup, locks: request.locks }
+
+  // Parking is a last resort, since it interrupts the customer's work.
   order = orders.find(@envelope, trip, effort.max_changes, effort.max_splits)
+    else parking.find(@envelope, trip, effort.max_changes)
+
   Plan { setup, bindings: bindings.find(@envelope, setup), order }
 }

@@ -193,3 +193,150 @@ test "nothing fits the heat unit if a longer pulse is locked" {
   wanted = setup(200_000, 200_000, 20_000)
   expect ask_heat_unit(wanted, :length_rate_energy, Locks { length: true }) fails :nothing_fits
 }
+
+const motors = """
+  rate 1..2000
+  energy 0..400
+  length 190..20000
+  average power: rate * energy <= 40_000
+  peak power: 2 * energy <= length
+  resonance: if energy > 10 then rate < 410 or rate > 430
+  rate sweeps
+  energy sweeps
+  energy parks at 0
+  """
+
+fn motors_without(line: Str) -> Text { motors.replace(line, "") }
+
+// Asks for an allowed setup, and returns the plan's order as text.
+fn route(
+  unit: Str,
+  wanted: Setup,
+  from: Setup = Setup { rate: 1000, energy: 40, length: 250 },
+  locks: Locks = Locks {},
+  effort: Effort = Effort {},
+) -> Text {
+  request = Request { wanted, priority: each(Priority.all), locks }
+  plan = Unit.compile(unit).plan(from, request, effort)
+  expect plan.setup == wanted
+
+  changes = plan.order else return "no order"
+  changes
+    .map(change => {
+      Setup { rate, energy, length } = change.setup
+      "{if change.parks { "park " } else { "" }}{change.setting.name} {rate},{energy},{length}"
+    })
+    .join("; ")
+}
+
+test "the energy is parked while the rate sweeps through a resonance" {
+  (locks, effort) =
+    (Locks { rate: each(false, true) }, each(Effort {}, Effort { max_splits: 0, max_changes: 3 }))
+  expect route(motors, setup(300, 100, 250), locks: locks, effort: effort)
+    == "park energy 1000,0,250; rate 300,0,250; energy 300,100,250"
+}
+
+test "a rate that jumps needs no parking" {
+  expect route(motors_without("rate sweeps"), setup(300, 100, 250))
+    == "rate 300,40,250; energy 300,100,250"
+}
+
+test "nothing parks if each setting can change once, even to its parking value" {
+  (wanted, expected) = each(
+    (setup(300, 10, 250), "energy 1000,10,250; rate 300,10,250"),
+    (setup(300, 0, 250), "energy 1000,0,250; rate 300,0,250"),
+    (setup(431, 40, 250), "rate 431,40,250"),
+  )
+
+  expect route(motors, wanted) == expected
+}
+
+test "there's no order if the setting to park is locked, can't park or has no changes left" {
+  (unit, locks, effort) = each(
+    ("{motors}", Locks { energy: true }, Effort {}),
+    (motors_without("energy parks at 0"), Locks {}, Effort {}),
+    ("{motors}", Locks {}, Effort { max_changes: 2 }),
+  )
+
+  expect route(unit, setup(300, 100, 250), locks: locks, effort: effort) == "no order"
+}
+
+const mode = """
+  length sweeps
+  rate parks at 100
+  mode: if rate > 1500 then length < 1000 or length > 2000
+  """
+
+test "several settings may be parked, even those that needn't otherwise change" {
+  expect route("{motors}\n{mode}", setup(1800, 20, 3000), setup(1800, 20, 500))
+    == "park energy 1800,0,500; park rate 100,0,500; length 100,0,3000; rate 1800,0,3000; "
+      + "energy 1800,20,3000"
+}
+
+test "a locked setting isn't parked, even if it's already at its value" {
+  (from, locks) = (setup(1800, 20, 500), Locks { rate: true })
+  expect route("{motors}\n{mode}", setup(1800, 20, 3000), from, locks) == "no order"
+}
+
+const floor = "\nfloor: if energy > 0 then rate * energy >= 30_000"
+
+test "a staircase comes before parking, even if it's longer" {
+  expect route(motors_without("energy sweeps") + floor, setup(500, 80, 250))
+    == "rate 750,40,250; energy 750,53,250; rate 567,53,250; energy 567,70,250; rate 500,70,250; "
+      + "energy 500,80,250"
+}
+
+test "parking stands in for a staircase that's over the cap, or out of effort" {
+  effort = each(Effort { max_changes: 5 }, Effort { max_splits: 0 })
+  expect route(motors_without("energy sweeps") + floor, setup(500, 80, 250), effort: effort)
+    == "park energy 1000,0,250; rate 500,0,250; energy 500,80,250"
+}
+
+test "a sweep may start at a forbidden setup, but can't pass through another" {
+  (unit, rate, expected) = each(
+    ("{motors}", 430, "rate 500,40,250"),
+    ("{motors}", 420, "no order"),
+    (
+      motors_without("energy sweeps"),
+      420,
+      "park energy 420,0,250; rate 500,0,250; energy 500,40,250",
+    ),
+  )
+
+  expect route(unit, setup(500, 40, 250), setup(i32(rate), 40, 250)) == expected
+}
+
+test "a sweep over two billion values is checked exactly, with no effort" {
+  unit = """
+    rate sweeps
+    rate 0..2_000_000_000
+    energy 0..400
+    length 190..20000
+    notch: rate < 1_234_567_890 or rate > 1_234_567_890
+    """
+
+  (rate, expected) = each((1_234_567_889, "rate 1234567889,40,250"), (2_000_000_000, "no order"))
+  expect route(unit, setup(i32(rate), 40, 250), setup(0, 40, 250), effort: Effort { max_splits: 0 })
+    == expected
+}
+
+test "a bad line on sweeping or parking is refused at that line" {
+  line = each(
+    "rate sweeps",
+    "energy parks at 5",
+    "length parks at 189",
+    "length parks at",
+    "length sweeps fast",
+    "power sweeps",
+  )
+
+  expect Unit.compile("{motors}\n{line}") fails BadDescription { line: 10, .. }
+  expect Unit.compile("length parks at 20001\n{motors}") fails BadDescription { line: 1, .. }
+  expect Unit.compile("length parks at 20000\n{motors}") succeeds
+}
+
+test "a limit named `length sweeps` leaves the length jumping" {
+  unit = "{motors}\nlength sweeps: length <= 9000\ngap: length < 300 or length > 400"
+  expect Unit.compile(unit).broken_limits(setup(1, 0, 9001)) == ["length sweeps"]
+  expect route(unit, setup(1000, 40, 500)) == "length 1000,40,500"
+}

@@ -1,4 +1,5 @@
-// Finds an order for changing the settings, one at a time, that stays within the limits.
+// Finds an order for changing the settings, one at a time, that stays within the limits and takes
+// no detour.
 //
 // The settings take turns, and each moves as far toward its final value as the limits let it.
 // Usually that's all the way. Between two limits that are close together, it makes a staircase.
@@ -10,8 +11,9 @@ import ./search
 import ./setups { Region, Setting, Setup }
 import ./sweeps { is_clear }
 
-// One setting to change, and the whole setup once that's done.
-pub data Change { setting: Setting, setup: Setup }
+// One setting to change, and the whole setup once that's done. If it parks, it takes the setting to
+// its parking value, and a later change takes it to its final one.
+pub data Change { setting: Setting, setup: Setup, parks: Bool = false }
 
 // `start` needn't be allowed, since the laser is already there.
 pub data Trip { start: Setup, end: Setup, locks: Locks }
@@ -24,13 +26,14 @@ pub spec fn Trip.after(self, changes: [Change]) -> Setup {
 // The change moves just its own setting, toward the end and not past it, to and through allowed
 // setups. Each locked setting then has either its first value or its last.
 pub spec fn Trip.permits(self, envelope: Envelope, from: Setup, change: Change) -> Bool {
-  Change { setting, setup } = change
+  Change { setting, setup, parks } = change
   (before, now, end) = (from.get(setting), setup.get(setting), @end.get(setting))
   envelope.allows(setup)
     and is_clear(envelope, from, setting, now)
     and setup == from.changed(setting, now)
     and (before < now <= end or end <= now < before)
     and @respects_locks(setup)
+    and not parks
 }
 
 pub spec fn Trip.respects_locks(self, setup: Setup) -> Bool {

@@ -94,7 +94,7 @@ static void print_plan(const laser_Plan *plan) {
   }
   for (size_t i = 0; i < plan->order.value.size; i++) {
     const laser_Change *change = &plan->order.value.data[i];
-    printf("%zu. change %s: ", i + 1, settings[change->setting]);
+    printf("%zu. %s %s: ", i + 1, change->parks ? "park" : "change", settings[change->setting]);
     print_setup(change->setup);
   }
 }
