@@ -8,6 +8,7 @@ import ./src/bindings { Binding }
 import ./src/descriptions { BadDescription }
 import ./src/envelopes { Envelope }
 import ./src/meaning
+import ./src/obstacles
 import ./src/orders { Change, Trip }
 import ./src/parking
 import ./src/requests { Request }
@@ -34,6 +35,9 @@ pub data Plan {
   bindings: List<Binding>,
   // The changes that lead from the current setup to that one, or none if no order was found.
   order: List<Change>?,
+  // If there's no order, the limits that rule out changing each setting once. It's empty if only
+  // the effort's max_changes does.
+  in_the_way: List<Text>,
 }
 
 // Why there's no plan.
@@ -115,7 +119,8 @@ export fn Unit.broken_limits(self, setup: Setup) -> List<Text> {
   @envelope.broken_by(setup)
 }
 
-// Answers a request for a laser that's now at `current`, which only affects the order.
+// Answers a request for a laser that's now at `current`, which only affects the order and what's in
+// its way.
 export fn Unit.plan(self, current: Setup, request: Request, effort: Effort) -> Plan fails Refusal {
   // The setup satisfies all the limits, and has the locked values.
   claim if succeeds {
@@ -203,6 +208,17 @@ export fn Unit.plan(self, current: Setup, request: Request, effort: Effort) -> P
     }
   }
 
+  // Some limit is in the way just when there's no order, and the cap on changes isn't all that
+  // rules out changing each setting once. Those named are the ones that each such way would break
+  // first.
+  claim if succeeds {
+    trip = Trip { start: current, end: result.setup, locks: request.locks }
+    is_blocked = result.order is none and not trip.has_direct_order(@envelope)
+    result.in_the_way.is_empty() != is_blocked and every name: Text {
+      result.in_the_way.has(name) == (is_blocked and obstacles.is_in_the_way(@envelope, trip, name))
+    }
+  }
+
   // Each limit that one step would break is listed for that step, and no other is.
   claim every binding: Binding {
     if succeeds {
@@ -232,5 +248,6 @@ export fn Unit.plan(self, current: Setup, request: Request, effort: Effort) -> P
   order = orders.find(@envelope, trip, effort.max_changes, effort.max_splits)
     else parking.find(@envelope, trip, effort.max_changes)
 
-  Plan { setup, bindings: bindings.find(@envelope, setup), order }
+  in_the_way = if order is none { obstacles.find(@envelope, trip) } else { [] }
+  Plan { setup, bindings: bindings.find(@envelope, setup), order, in_the_way }
 }

@@ -208,7 +208,7 @@ const motors = """
 
 fn motors_without(line: Str) -> Text { motors.replace(line, "") }
 
-// Asks for an allowed setup, and returns the plan's order as text.
+// Asks for an allowed setup, and returns the plan's order as text, or else what's in its way.
 fn route(
   unit: Str,
   wanted: Setup,
@@ -220,7 +220,8 @@ fn route(
   plan = Unit.compile(unit).plan(from, request, effort)
   expect plan.setup == wanted
 
-  changes = plan.order else return "no order"
+  changes = plan.order else return "in the way: {plan.in_the_way.join(", ")}"
+  expect plan.in_the_way.is_empty()
   changes
     .map(change => {
       Setup { rate, energy, length } = change.setup
@@ -258,7 +259,22 @@ test "there's no order if the setting to park is locked, can't park or has no ch
     ("{motors}", Locks {}, Effort { max_changes: 2 }),
   )
 
-  expect route(unit, setup(300, 100, 250), locks: locks, effort: effort) == "no order"
+  expect route(unit, setup(300, 100, 250), locks: locks, effort: effort)
+    == "in the way: average power, resonance"
+}
+
+test "nothing is in the way if only the cap rules out changing each setting once" {
+  expect route(motors, setup(300, 10, 250), effort: Effort { max_changes: 1 }) == "in the way: "
+}
+
+test "only the first forbidden setup of each way counts, with all that it breaks" {
+  more = "far: rate < 350 or rate > 360\nnear: if energy > 5 then rate < 430 or rate > 430"
+  expect route("{motors}\n{more}", setup(300, 40, 250)) == "in the way: resonance, near"
+}
+
+test "a unit that neither sweeps nor parks has limits in the way too, with the ranges first" {
+  expect route(description, setup(100, 100, 500), setup(3000, 300, 100))
+    == "in the way: rate, length, average power, peak power"
 }
 
 const mode = """
@@ -275,7 +291,7 @@ test "several settings may be parked, even those that needn't otherwise change" 
 
 test "a locked setting isn't parked, even if it's already at its value" {
   (from, locks) = (setup(1800, 20, 500), Locks { rate: true })
-  expect route("{motors}\n{mode}", setup(1800, 20, 3000), from, locks) == "no order"
+  expect route("{motors}\n{mode}", setup(1800, 20, 3000), from, locks) == "in the way: mode"
 }
 
 const floor = "\nfloor: if energy > 0 then rate * energy >= 30_000"
@@ -295,7 +311,7 @@ test "parking stands in for a staircase that's over the cap, or out of effort" {
 test "a sweep may start at a forbidden setup, but can't pass through another" {
   (unit, rate, expected) = each(
     ("{motors}", 430, "rate 500,40,250"),
-    ("{motors}", 420, "no order"),
+    ("{motors}", 420, "in the way: resonance"),
     (
       motors_without("energy sweeps"),
       420,
@@ -315,7 +331,8 @@ test "a sweep over two billion values is checked exactly, with no effort" {
     notch: rate < 1_234_567_890 or rate > 1_234_567_890
     """
 
-  (rate, expected) = each((1_234_567_889, "rate 1234567889,40,250"), (2_000_000_000, "no order"))
+  (rate, expected) =
+    each((1_234_567_889, "rate 1234567889,40,250"), (2_000_000_000, "in the way: notch"))
   expect route(unit, setup(i32(rate), 40, 250), setup(0, 40, 250), effort: Effort { max_splits: 0 })
     == expected
 }

@@ -41,7 +41,17 @@ pub fn Envelope.broken_by(self, setup: Setup) -> List<Text> {
   claim result.is_empty() == @allows(setup)
   claim every name: Text { result.has(name) == @is_broken(name, setup) }
 
-  outside = Setting.all.filter(setting => not @ranges.get(setting).has(setup.get(setting)))
-  broken = @limits.filter(limit => not limit.holds(setup))
+  @broken_by_any([setup])
+}
+
+// Names the limits that any of these setups breaks, once each, with the ranges first.
+pub fn Envelope.broken_by_any(self, setups: [Setup]) -> List<Text> {
+  claim result.is_empty() == every setup in setups { @allows(setup) }
+  claim every name: Text {
+    result.has(name) == any setup in setups { @is_broken(name, setup) }
+  }
+
+  outside = Setting.all.filter(one => setups.any(setup => not @ranges.get(one).has(setup.get(one))))
+  broken = @limits.filter(limit => setups.any(setup => not limit.holds(setup)))
   outside.map(setting => "{setting.name}") + broken.map(limit => copy limit.name)
 }

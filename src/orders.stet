@@ -68,7 +68,7 @@ pub spec fn Trip.has_direct_order(self, envelope: Envelope) -> Bool {
 }
 
 // The same, for the order that takes the settings in this sequence.
-spec fn Trip.is_direct(
+pub spec fn Trip.is_direct(
   self,
   envelope: Envelope,
   first: Setting,

@@ -44,7 +44,9 @@ pub spec fn is_first_forbidden(
 // Returns the first forbidden setup that a change would reach or pass through.
 pub fn first_forbidden(envelope: Envelope, from: Setup, setting: Setting, to: i32) -> Setup? {
   claim (result is none) == is_clear(envelope, from, setting, to)
-  claim if result is some(setup) { is_first_forbidden(envelope, from, setting, to, setup) }
+  claim every setup: Setup {
+    (result == setup) == is_first_forbidden(envelope, from, setting, to, setup)
+  }
 
   before = from.get(setting)
   if to == before { return none }

@@ -35,6 +35,9 @@ END
 ask 0 hosts/c/sample.unit 0,0,0 100,100,500 energy,rate,length <<END
 nearest: rate 100, energy 100, length 500
 no order of changes was found
+in the way: rate
+in the way: length
+in the way: peak power
 END
 
 ask 0 hosts/c/motors.unit 1000,40,250 300,100,250 rate,energy,length <<END
@@ -42,6 +45,13 @@ nearest: rate 300, energy 100, length 250
 1. park energy: rate 1000, energy 0, length 250
 2. change rate: rate 300, energy 0, length 250
 3. change energy: rate 300, energy 100, length 250
+END
+
+ask 0 hosts/c/motors.unit 1000,40,250 300,100,250 rate,energy,length energy <<END
+nearest: rate 300, energy 100, length 250
+no order of changes was found
+in the way: average power
+in the way: resonance
 END
 
 ask 1 hosts/c/sample.unit 1000,40,250 420,10,250 rate,energy,length rate <<END

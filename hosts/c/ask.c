@@ -90,6 +90,9 @@ static void print_plan(const laser_Plan *plan) {
 
   if (!plan->order.is_some) {
     puts("no order of changes was found");
+    for (size_t i = 0; i < plan->in_the_way.size; i++) {
+      printf("in the way: %.*s\n", (int)plan->in_the_way.data[i].size, plan->in_the_way.data[i].data);
+    }
     return;
   }
   for (size_t i = 0; i < plan->order.value.size; i++) {
