@@ -69,6 +69,25 @@ pub fn random_condition(edit rng: random.Rng, near: [Setup]) -> Condition {
   Condition { text, premises, conclusions }
 }
 
+// Forbids a narrow band of one setting, while another is above or below some value.
+pub fn random_band(edit rng: random.Rng, near: Setup) -> Condition {
+  names = random_settings(edit rng, 2)
+  (banded, other) = (value_of(near, names[0]), value_of(near, names[1]))
+  premise = bound(names[1], pick(edit rng, ["<=", ">="]), other)
+  (below, above) = (bound(names[0], "<", banded), bound(names[0], ">", banded + rng.below(2)))
+  text =
+    "if {premise.written(edit rng)} then {below.written(edit rng)} or {above.written(edit rng)}"
+  Condition { text, premises: [premise], conclusions: [below, above] }
+}
+
+fn bound(name: Str, sign: Str, steps: Int) -> Comparison {
+  Comparison {
+    left: [Term { factor: 1, settings: [name] }],
+    sign,
+    right: [Term { factor: steps, settings: [] }],
+  }
+}
+
 fn random_comparisons(edit rng: random.Rng, count: Int, near: [Setup]) -> List<Comparison> {
   List.filled_by(count, _ => random_comparison(edit rng, pick(edit rng, near)))
 }

@@ -58,7 +58,12 @@ fn random_origin(edit rng: random.Rng) -> Setup {
   }
 }
 
-pub fn random_sample(edit rng: random.Rng) -> Sample {
+pub fn random_sample(edit rng: random.Rng) -> Sample { random_unit(edit rng, false) }
+
+// A unit whose limits are all bands with an `if`, so that a sweep often has to go around one.
+pub fn random_maze(edit rng: random.Rng) -> Sample { random_unit(edit rng, true) }
+
+fn random_unit(edit rng: random.Rng, is_maze: Bool) -> Sample {
   origin = random_origin(edit rng)
   ranges = setting_names.map(name => {
     start = value_of(origin, name)
@@ -67,7 +72,13 @@ pub fn random_sample(edit rng: random.Rng) -> Sample {
 
   limits = List.filled_by(1 + rng.below(6), index => {
     near = List.filled_by(6, _ => random_setup_near(edit rng, origin))
-    Limit { name: "limit {index}", condition: drawn.random_condition(edit rng, near) }
+    condition = if is_maze {
+      drawn.random_band(edit rng, near[0])
+    } else {
+      drawn.random_condition(edit rng, near)
+    }
+
+    Limit { name: "limit {index}", condition }
   })
 
   var sample = Sample { description: written(edit rng, ranges, limits), origin, ranges, limits }
