@@ -70,7 +70,8 @@ fn random_unit(edit rng: random.Rng, is_maze: Bool) -> Sample {
     Range { name, low: start + rng.below(3), high: start + top - rng.below(3) }
   })
 
-  limits = List.filled_by(1 + rng.below(6), index => {
+  fewest = if is_maze { 3 } else { 1 }
+  limits = List.filled_by(fewest + rng.below(6), index => {
     near = List.filled_by(6, _ => random_setup_near(edit rng, origin))
     condition = if is_maze {
       drawn.random_band(edit rng, near[0])

@@ -165,20 +165,33 @@ fn Model.description(self) -> Text {
   parks.join("") + @sample.description + sweeps.join("")
 }
 
+// Prefers a request that changing each setting once can't meet, since few others park.
 fn random_model(edit rng: random.Rng, sample: Sample) -> Model {
-  parked = Setting.all.filter(_ => rng.below(4) > 0)
+  for _ in 0..pick(edit rng, [0, 30, 30, 30]) {
+    model = any_model(edit rng, sample)
+    if model.first_stops() is not none and sample.allowed.has(model.start) { return model }
+  }
+
+  any_model(edit rng, sample)
+}
+
+fn any_model(edit rng: random.Rng, sample: Sample) -> Model {
+  parked = Setting.all.filter(_ => rng.below(8) > 0)
+  is_anywhere = rng.below(2) == 0
   Model {
     sample,
-    sweeping: Setting.all.filter(_ => rng.below(3) > 0),
-    parking: Map.of(parked, setting => (setting, pick(edit rng, sample.allowed).get(setting))),
-    start: if rng.below(4) == 0 {
-      sample.random_setup(edit rng)
-    } else {
-      pick(edit rng, sample.allowed)
-    },
+    sweeping: Setting.all.filter(_ => rng.below(4) > 0),
+    parking: Map.of(parked, setting => (setting, random_place(edit rng, sample, setting))),
+    start: if is_anywhere { sample.random_setup(edit rng) } else { pick(edit rng, sample.allowed) },
     end: pick(edit rng, sample.allowed),
-    locks: Locks { rate: rng.below(6) == 0, energy: rng.below(6) == 0, length: rng.below(6) == 0 },
+    locks: Locks { rate: rng.below(8) == 0, energy: rng.below(8) == 0, length: rng.below(8) == 0 },
   }
+}
+
+// This is usually at one end of the range, where it's most likely to be out of the way.
+fn random_place(edit rng: random.Rng, sample: Sample, setting: Setting) -> i32 {
+  values = sample.allowed.map(setup => setup.get(setting)).sorted()
+  values[pick(edit rng, [0, 0, values.size - 1, values.size - 1, rng.below(values.size)])]
 }
 
 test "orders that sweep and park agree with the model" (seed: u32) {
