@@ -17,15 +17,12 @@ type Draft {
   names: Set<Text> = Set(),
   limits: List<Limit> = [],
   sweeping: Set<Setting> = Set(),
-  parking: Map<Setting, Parking> = Map(),
+  parking: Map<Setting, i32> = Map(),
+  // A parking value may come before its range, so its line is kept for when it's checked.
+  parking_lines: List<ParkingLine> = [],
 }
 
-// A parking value may come before its range, so it keeps its line until it can be checked.
-data Parking { steps: i32, line: Int }
-
-spec fn Draft.parks_at(self, setting: Setting, steps: i32) -> Bool {
-  @parking.get(setting) is some(parking) and parking.steps == steps
-}
+data ParkingLine { line: Int, setting: Setting, steps: i32 }
 
 // Says that, for one setup, this draft has all that an earlier one did, and one more range or
 // limit.
@@ -42,8 +39,9 @@ spec fn Draft.moves_as_told(self, earlier: Draft, said: [u8]) -> Bool {
     @sweeping.has(setting)
         == (earlier.sweeping.has(setting) or meaning.says_sweeps(said, setting.name))
       and every steps: i32 {
-        @parks_at(setting, steps)
-          == (earlier.parks_at(setting, steps) or meaning.says_parks_at(said, setting.name, steps))
+        (@parking.get(setting) == steps)
+          == (earlier.parking.get(setting) == steps
+            or meaning.says_parks_at(said, setting.name, steps))
       }
   }
 }
@@ -122,7 +120,8 @@ pub fn compile(description: [u8]) -> Envelope fails BadDescription {
 
     invariant every setting: Setting {
       every steps: i32 {
-        draft.parks_at(setting, steps) == meaning.parks_at(lines[..index], setting.name, steps)
+        (draft.parking.get(setting) == steps)
+          == meaning.parks_at(lines[..index], setting.name, steps)
       }
     }
 
@@ -139,12 +138,7 @@ pub fn compile(description: [u8]) -> Envelope fails BadDescription {
     length: draft.range(:length),
   }
 
-  var parking = Map<Setting, i32>()
-  for setting in Setting.all {
-    if draft.parking.get(setting) is some(place) { parking[setting] = place.steps }
-  }
-
-  Envelope { ranges, limits: draft.limits, sweeping: draft.sweeping, parking }
+  Envelope { ranges, limits: draft.limits, sweeping: draft.sweeping, parking: draft.parking }
 }
 
 fn Draft.add_line(edit self, line: [u8], line_number: Int) {
@@ -243,15 +237,15 @@ fn Draft.add_parking(edit self, setting: Setting, edit tokens: Tokens, line: Int
     fail Mistake { message: "{setting.name} already has a parking value" }
   }
 
-  @parking[setting] = Parking { steps: i32(steps), line }
+  @parking[setting] = i32(steps)
+  @parking_lines.push(ParkingLine { line, setting, steps: i32(steps) })
 }
 
 // Refuses the first parking value that's outside its setting's range, of the ranges so far.
 fn Draft.check_parking(self) {
-  for setting, parking in @parking {
-    if @ranges.get(setting) is some(range) and not range.has(parking.steps) {
-      message = "{parking.steps} is outside the range of {setting.name}"
-      fail BadDescription { line: parking.line, message }
+  for ParkingLine { line, setting, steps } in @parking_lines {
+    if @ranges.get(setting) is some(range) and not range.has(steps) {
+      fail BadDescription { line, message: "{steps} is outside the range of {setting.name}" }
     }
   }
 }

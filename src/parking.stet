@@ -45,17 +45,36 @@ pub fn find(envelope: Envelope, trip: Trip, max_changes: u32) -> List<Change>? {
     }
   }
 
-  // These are all the ways to make as many changes as there have been passes.
-  var routes: List<List<Change>> = [[]]
-  for _ in 0..=Int(max_changes) {
-    if routes.is_empty() { break }
+  // These are all the ways to make `count` changes.
+  var routes: List<List<Change>> = [[]], count = 0
+  while count <= max_changes and not routes.is_empty() {
+    decreases max_changes - count
+    invariant count >= 0
+    invariant every route in routes { permits_all(envelope, trip, route) and route.size == count }
+    invariant every other: List<Change> {
+      if is_order(envelope, trip, other) { count <= other.size and routes.has(other[..count]) }
+    }
+
     if routes.first_where(route => reached(trip, route) == trip.end) is some(route) { return route }
 
-    routes =
-      routes.flat_map(route => next_changes(envelope, trip, route).map(next => route + [next]))
+    routes = extended(envelope, trip, routes)
+    count += 1
   }
 
   none
+}
+
+// Lists each way of adding one change to one of the routes.
+fn extended(envelope: Envelope, trip: Trip, routes: [List<Change>]) -> List<List<Change>> {
+  claim every longer: List<Change> {
+    last = longer.size - 1
+    result.has(longer)
+      == (last >= 0
+        and routes.has(longer[..last])
+        and permits(envelope, trip, longer[..last], longer[last]))
+  }
+
+  routes.flat_map(route => next_changes(envelope, trip, route).map(next => route + [next]))
 }
 
 fn reached(trip: Trip, changes: [Change]) -> Setup {

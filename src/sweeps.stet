@@ -54,7 +54,16 @@ pub fn first_forbidden(envelope: Envelope, from: Setup, setting: Setting, to: i3
   after_one_step = if to > before { before + 1 } else { before - 1 }
   first = if envelope.sweeping.has(setting) { after_one_step } else { to }
   sweep = Sweep { start: from.changed(setting, first), setting, last: to }
-  sweep.at(try sweep.first_forbidden(envelope))
+  stop = try sweep.first_forbidden(envelope)
+  prove visits(envelope, from, setting, to, stop) and sweep.at(stop) == from.changed(setting, stop)
+  prove not envelope.allows(from.changed(setting, stop))
+  prove every steps: i32 {
+    if visits(envelope, from, setting, stop, steps) and steps != stop {
+      sweep.has_before(steps, stop) and envelope.allows(from.changed(setting, steps))
+    }
+  }
+
+  from.changed(setting, stop)
 }
 
 // The values that one setting has in turn, from that in `start` to `last`, including both. A jump
@@ -111,9 +120,15 @@ fn Sweep.first_broken(self, limit: Limit) -> i32? {
   // it's met all the rest of the way.
   var reached = @start.get(@setting)
   while limit.holds(@at(reached)) {
-    decreases (@last - Int(reached)) * @step()
+    decreases max(@last - reached, reached - @last)
+    invariant @has(reached)
 
-    for formula in limit.alternatives {
+    spec before = reached
+    for index, formula in limit.alternatives {
+      invariant before <= reached <= @last or @last <= reached <= before
+      invariant reached != before
+        or every one in limit.alternatives[..index] { not one.is_met(@at(before)) }
+
       reached = try Sweep { ..self, start: @at(reached) }.first_unmet(formula)
     }
   }
