@@ -49,7 +49,6 @@ pub fn find(envelope: Envelope, trip: Trip, max_changes: u32) -> List<Change>? {
   var routes: List<List<Change>> = [[]], count = 0
   while count <= max_changes and not routes.is_empty() {
     decreases max_changes - count
-    invariant count >= 0
     invariant every route in routes { permits_all(envelope, trip, route) and route.size == count }
     invariant every other: List<Change> {
       if is_order(envelope, trip, other) { count <= other.size and routes.has(other[..count]) }

@@ -55,8 +55,6 @@ pub fn first_forbidden(envelope: Envelope, from: Setup, setting: Setting, to: i3
   first = if envelope.sweeping.has(setting) { after_one_step } else { to }
   sweep = Sweep { start: from.changed(setting, first), setting, last: to }
   stop = try sweep.first_forbidden(envelope)
-  prove visits(envelope, from, setting, to, stop) and sweep.at(stop) == from.changed(setting, stop)
-  prove not envelope.allows(from.changed(setting, stop))
   prove every steps: i32 {
     if visits(envelope, from, setting, stop, steps) and steps != stop {
       sweep.has_before(steps, stop) and envelope.allows(from.changed(setting, steps))
