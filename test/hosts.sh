@@ -63,6 +63,35 @@ ask 2 dist/bad.unit 1,1,1 1,1,1 rate,energy,length <<END
 dist/bad.unit:2: rate is multiplied by itself
 END
 
+# Each setting sweeps two billion values. The rate has 2,000 notches, and one limit has 20,000
+# alternatives.
+awk 'BEGIN {
+  split("rate energy length", settings)
+  for (i in settings) {
+    printf "%s 0..2000000000\n%s sweeps\n%s parks at 0\n", settings[i], settings[i], settings[i]
+  }
+  for (i = 2000; i > 0; i--) {
+    printf "notch %d: if energy > 0 then rate < %d or rate > %d\n", i, i * 999999, i * 999999
+  }
+  printf "comb: length <= 0"
+  for (i = 20000; i > 0; i--) printf " or rate <= %d", i * 99999
+  print ""
+}' >dist/wide.unit
+
+ask 0 dist/wide.unit 5,2000000000,1000 1999900000,2000000000,1000 rate,energy,length <<END
+nearest: rate 1999900000, energy 2000000000, length 1000
+energy can't go up: energy
+1. park energy: rate 5, energy 0, length 1000
+2. change rate: rate 1999900000, energy 0, length 1000
+3. change energy: rate 1999900000, energy 2000000000, length 1000
+END
+
+ask 0 dist/wide.unit 5,9,1000 1999900000,9,1000 rate,energy,length energy <<END
+nearest: rate 1999900000, energy 9, length 1000
+no order of changes was found
+in the way: notch 1
+END
+
 # A plan that couldn't be written isn't a success. This runs with standard output closed.
 status=0
 dist/ask hosts/c/sample.unit 1000,40,250 100,10,250 rate,energy,length >&- 2>dist/ask.txt || status=$?

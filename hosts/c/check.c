@@ -27,6 +27,8 @@ typedef struct {
   bool (*holds)(Wide rate, Wide energy, Wide length);
   // Whether a setting may have forbidden values between two allowed ones.
   bool has_band;
+  // Lines on sweeping. Without a band, they can't change an order that starts at an allowed setup.
+  const char *sweeps;
 } Model;
 
 // Steps are 1 Hz, 1 nJ and 1 fs.
@@ -79,12 +81,16 @@ static bool table_holds(Wide rate, Wide energy, Wide length) {
   return true;
 }
 
+static const char all_sweep[] = "rate sweeps\nenergy sweeps\nlength sweeps\n";
+
 static const Model models[] = {
-  {"fine steps", {2000000, 400000, 20000}, fine_limits, fine_holds, true},
-  {"narrow window", {2000000, 400000, 20000}, window_limits, window_holds, false},
-  {"heat", {2000000, 400000, 20000}, heat_limits, heat_holds, false},
-  {"widest ranges", {2000000000, 2000000000, 2000000000}, widest_limits, widest_holds, false},
-  {"200 limits", {2000000, 400000, 20000}, table_limits, table_holds, false},
+  {"fine steps", {2000000, 400000, 20000}, fine_limits, fine_holds, true, ""},
+  {"narrow window", {2000000, 400000, 20000}, window_limits, window_holds, false, ""},
+  {"heat", {2000000, 400000, 20000}, heat_limits, heat_holds, false, ""},
+  {"widest ranges", {2000000000, 2000000000, 2000000000}, widest_limits, widest_holds, false, ""},
+  {"200 limits", {2000000, 400000, 20000}, table_limits, table_holds, false, ""},
+  {"swept window", {2000000, 400000, 20000}, window_limits, window_holds, false, all_sweep},
+  {"swept table", {2000000, 400000, 20000}, table_limits, table_holds, false, all_sweep},
 };
 
 static bool allows(const Model *model, laser_Setup setup) {
@@ -175,6 +181,7 @@ static void check_order(const Model *model, laser_Setup current, const laser_Req
                         const laser_Plan *plan) {
   size_t fewest = fewest_changes(model, current, plan->setup, request->locks);
   CHECK(plan->order.is_some == (fewest <= laser_default_effort().max_changes));
+  CHECK((plan->in_the_way.size == 0) == plan->order.is_some);
   if (!plan->order.is_some) return;
 
   CHECK(plan->order.value.size == fewest);
@@ -256,8 +263,9 @@ static void *work(void *argument) {
 // Returns how many of the orders were staircases.
 static int check_model(const Model *model) {
   char text[sizeof table_limits + 100];
-  int size = snprintf(text, sizeof text, "rate 1..%d\nenergy 1..%d\nlength 1..%d\n%s",
-                      model->highest.rate, model->highest.energy, model->highest.length, model->limits);
+  int size = snprintf(text, sizeof text, "rate 1..%d\nenergy 1..%d\nlength 1..%d\n%s%s",
+                      model->highest.rate, model->highest.energy, model->highest.length, model->limits,
+                      model->sweeps);
   laser_UnitOrBadDescription unit = laser_Unit_compile((laser_Bytes){(uint8_t *)text, (size_t)size});
   CHECK(unit.kind == laser_UnitOrBadDescription_ok);
 
