@@ -44,8 +44,8 @@
 - Bindings are listed for any answer at a limit's edge, even an unchanged or a locked value. They
   come in the order rate, energy, length, with down before up.
 - A range goes by its setting's name, so no limit may have that name.
-- The current setup affects only the order. It needn't be allowed, but then there's only an order
-  if the first change reaches an allowed setup, and sweeps through no other kind.
+- The current setup affects only the order and the limits in the way. It needn't be allowed, but
+  then there's only an order if each setup that the first change passes through or reaches is.
 - A locked setting that isn't yet at its value goes there in one change.
 - Of the orders of one kind that are found, one with the fewest changes is returned. Priorities play
   no part.
@@ -64,4 +64,4 @@
   whitespace, and the other four are ordinary characters, which only a name may have.
 - A mistake in the description as a whole, such as a missing range, is reported as line 0.
 - A parking value that's outside its range is reported at its own line, wherever the range is. A
-  mistake on a later line is reported instead only if it comes before that range.
+  mistake on a later line is reported instead only if that range hasn't been read by then.

@@ -20,6 +20,40 @@ settings from most to least important, and any that are locked.
     2. change length: rate 133, energy 40, length 600
     3. change energy: rate 133, energy 300, length 600
 
+## Sweeping and parking
+In hosts/c/motors.unit, motors drive the rate and the energy, so they pass through every value on
+their way.
+
+    rate 1..2000
+    energy 0..400
+    length 190..20000
+
+    average power: rate * energy <= 40_000
+    peak power: 2 * energy <= length
+    resonance: if energy > 10 then rate < 410 or rate > 430
+
+    rate sweeps
+    energy sweeps
+    energy parks at 0
+
+The rate can't cross the resonance with the energy up, so the plan turns the energy down first.
+
+    dist/ask hosts/c/motors.unit 1000,40,250 300,100,250 rate,energy,length
+
+    nearest: rate 300, energy 100, length 250
+    1. park energy: rate 1000, energy 0, length 250
+    2. change rate: rate 300, energy 0, length 250
+    3. change energy: rate 300, energy 100, length 250
+
+With the energy locked, it can't be parked, and the plan says what's in the way.
+
+    dist/ask hosts/c/motors.unit 1000,40,250 300,100,250 rate,energy,length energy
+
+    nearest: rate 300, energy 100, length 250
+    no order of changes was found
+    in the way: average power
+    in the way: resonance
+
 ## Describing a unit
     # One step is 1 kHz of rate, 1 µJ of energy, or 1 fs of length.
     rate 1..2000
@@ -32,6 +66,8 @@ settings from most to least important, and any that are locked.
     compressor: if length < 300 and rate > 1000 then energy <= 20
 
 - Each setting needs a range, which includes both ends and lies within 0..2,000,000,000.
+- A setting may have one line like `rate sweeps`, and one like `energy parks at 0`, whose value has
+  to be in its range. They may stand anywhere. A line with a colon is always a limit.
 - A limit is a unique name, a colon, and comparisons (`<`, `<=`, `>`, `>=`) joined by `or`. It may
   begin with `if`, comparisons joined by `and`, and `then`.
 - A limit's name can't have `<` or `>`, since a condition there would be ignored. So write
@@ -83,11 +119,21 @@ int main(void) {
   then the third. A lock outranks them all.
 - **A limit binds** if moving one setting of the answer by one step would break it.
 - **An order** lists the setup after each change. It changes each setting once if that's possible,
-  and otherwise tries a staircase of smaller changes. **Each change is a jump:** the values that it
-  skips aren't checked, and may lie in a band that a limit with `or` or `if` forbids.
-- **"No order" doesn't mean that none exists.** An order takes no detour, and a staircase may be
-  missed, as it was in 11 of 51,735 plans on small drawn units. One that's found needn't be the
-  shortest.
+  otherwise tries a staircase of smaller changes, and only then parks, even if that would be
+  shorter.
+- **A change is a jump, unless its setting sweeps.** The values that a jump skips aren't checked,
+  and may lie in a band that a limit with `or` or `if` forbids. A sweep is still one change, but
+  each whole value after the one that it starts from has to be allowed. That check is exact at any
+  effort.
+- **In an order that parks,** each setting goes straight to its final value, or to its parking value
+  and later straight to its final one. Only the first of those two changes has `parks` set. A locked
+  setting is never parked. All the changes count toward `effort.max_changes`.
+- **"No order" doesn't mean that none exists.** An order takes no detour but parking, and a
+  staircase may be missed, as it was in 11 of 51,735 plans on small drawn units whose settings all
+  jump. One that's found needn't be the shortest.
+- **With no order, `in_the_way` says why.** Each way of changing each differing setting once has a
+  first forbidden setup, and it names the limits that those break, with the ranges first. It's empty
+  if there's an order, or if only `effort.max_changes` rules out changing each setting once.
 - **A refusal** is `nothing_fits` if no allowed setup has the locked values, or `out_of_effort` if
   the search reached `effort.max_splits`. A higher `max_splits` or another priority may then find
   the answer. With fine steps, the search has been seen to give up in two kinds of place:
@@ -103,31 +149,40 @@ int main(void) {
 
 With steps of 1 Hz and 1 nJ and five limits, a plan takes about 0.05 ms. With 200 limits it takes
 about 1 ms, and the slowest of a thousand took about 20 ms. With a few limits, a search that reaches
-the default effort takes from 0.3 to 2 s, and more limits make that longer in proportion.
+the default effort takes from 0.3 to 2 s, and more limits make that longer in proportion. Parking
+checks 550 changes at most, which took about 1 s with 20,000 limits.
 
 ## What's proved
 The claims are in laser.stet. For every description that's accepted:
 - The unit allows just the setups that satisfy each range and limit **as the text states it**. So
   "the limits" below are those of the text.
+- A setting sweeps just when the text says so, and has just the parking value that the text gives.
 - No limit's name has `<` or `>`.
 - No line has text both before and after a vertical tab, a form feed, U+0085, U+2028 or U+2029.
   Refusing a bare CR is only tested.
 
 For every unit, current setup, request and effort:
 - The answer, and each setup along the way, is within the ranges and satisfies all the limits.
+- So is each setup that a sweeping setting passes through.
 - A request that's allowed comes back unchanged.
-- The answer has the locked values. Along the way, a locked setting only ever has its current value
-  or the locked one.
+- The answer has the locked values. A locked setting is never parked, and after each change it has
+  its current value or the locked one.
 - No allowed setup with the locked values is nearer, and a tie goes to the lower values.
   `nothing_fits` means that there's no such setup at all.
-- An order changes one setting at a time, toward its final value and never past it, and ends at
-  the answer. It has at most `max_changes` changes.
+- An order changes one setting at a time, and ends at the answer. It has at most `max_changes`
+  changes. Either each change goes toward the final value and never past it, and none parks, or each
+  setting goes to its final value straight or by way of its parking value, with just that change
+  marked.
 - If changing each setting once would work, and `max_changes` allows that many, there's an order. It
-  has one change for each setting that differs.
+  has one change for each setting that differs. Whatever the effort, nothing is then parked.
+- If parking would work within `max_changes`, there's an order, whatever `max_splits` is. If it
+  parks, no order that parks is shorter. That a staircase comes first is only tested.
+- The limits in the way are just those that "Calling it" describes. With no order, there's at least
+  one, unless only `max_changes` rules out changing each setting once.
 - A limit is listed as binding, for a setting and a direction, just when one step that way would
   break it. So each value that falls short of the request has one.
-- The list of broken limits names each one that a setup breaks, and no other. Here and in the
-  bindings, the names are those of the text.
+- The list of broken limits names each one that a setup breaks, and no other. Here, in the
+  bindings and in the way, the names are those of the text.
 
 For every call, whatever bytes a description has:
 - It finishes, and doesn't panic. No arithmetic overflows, and no index is out of range.
@@ -145,7 +200,9 @@ For every call, whatever bytes a description has:
 ## What's only tested
 - That well-formed descriptions are accepted, on random ones that use the whole format. That others
   are refused, with the right line and message, on examples.
-- That bindings and broken limits come in the right order, and none twice.
+- That bindings, broken limits and the limits in the way come in the right order, and none twice.
+- That the lines on sweeping and parking change no binding or refusal, and that a sweep over two
+  billion values is quick to check.
 - That staircases are found, with as few changes as taking turns can give. Between a floor and a
   ceiling on two settings, that's also compared with trying every order that takes no detour. With
   other limits, a staircase may be missed, or a shorter one may exist.
@@ -156,7 +213,7 @@ For every call, whatever bytes a description has:
 - That threads may share a unit.
 
 The tests compare the library with trying every setup of random units, whose ranges are narrow but
-may be as high as 2,000,000,000. test/hosts.sh runs five full-sized units from C on several threads,
-and works out for itself which requests should get an order, and how long each should be.
+may be as high as 2,000,000,000. test/hosts.sh runs seven full-sized units from C on several
+threads, and works out for itself which requests should get an order, and how long each should be.
 
 No rule rests on a check at run time.
