@@ -1,15 +1,27 @@
 # Notes
 
+## Open questions
+Both arise only when a wanted value is outside the acceptable values of the same request.
+- **Should an allowed request be altered to make it acceptable?** The ticket on acceptable values
+  says that the answer's values are all acceptable, but SPEC.md and rule 2 say that an allowed
+  request comes back unchanged, and the ticket doesn't mention that. So rule 2 wins: on
+  hosts/c/sample.unit, 100,50,250 with `energy=95..` gives 100,50,250, and not 100,95,250.
+- **Should a plan say that a value stopped at an acceptable end?** The ticket says that those are
+  never listed as binding, so rule 7 has an exception: 420,40,250 with `rate=500..` gives
+  500,40,250 and no binding. `broken_limits` still names what ruled out the wanted setup.
+
 ## Rules that always hold
 1. Every setup that I'm given, including each one along the way, satisfies all the limits.
 2. If what I ask for is allowed, I get exactly that.
 3. A value that I've locked is never altered to make the others fit, even for a moment.
-4. No allowed setup that keeps my locks is nearer to my request than the one that I'm given.
-5. I'm only told that nothing fits when nothing does.
+4. No allowed setup that keeps my locks, and that I'd accept, is nearer to my request than the one
+   that I'm given.
+5. I'm only told that nothing fits when no allowed setup that I'd accept keeps my locks.
 6. An order changes one setting at a time, and ends at the setup that I was given. A change that
    doesn't park moves toward the setting's final value, and never overshoots.
-7. If I don't get what I asked for, I'm told of a limit that's in the way. Each limit that one
-   step would break is named, and no other.
+7. If I don't get what I asked for, I'm told of a limit that's in the way, unless one step nearer is
+   past the lowest or the highest that I gave. Each limit that one step would break is named, and no
+   other.
 8. If changing each setting once would work, within `max_changes`, I'm given such an order.
 9. The limits that are kept are exactly those that the description's text states.
 10. No description or valid request makes the library panic or loop forever.
@@ -20,6 +32,7 @@
     work.
 14. If changing each setting once, or parking, would work within `max_changes`, my plan has an
     order, however few splits the effort allows.
+15. No value of the answer is ever altered past the lowest or the highest that I gave.
 
 ## Other rules
 - A change is a jump unless its setting sweeps, so only the setup after it is checked. It may skip
@@ -27,6 +40,12 @@
 - A sweep is checked at each whole value after the one that it starts from, against the ranges too.
   In a staircase, it stops just before the first forbidden one.
 - Priorities are a ranking. One step of a setting outweighs any number of steps of those below it.
+- Unless the wanted setup is allowed, every value of the answer is acceptable, even one that's locked
+  or that no limit touches. So nothing fits if a locked value isn't acceptable, or if a lowest is
+  above its highest. The small caller doesn't count that as malformed.
+- Nearness is measured from the wanted values, even those that aren't acceptable.
+- Acceptable values only choose the answer. An order may pass through others, or park at one, and
+  they're never listed as binding, broken or in the way.
 - A limit binds when moving one setting of the answer by one step would break it.
 - Parking is the only detour, and comes after changing each setting once and after a staircase,
   even a longer one. In an order that parks, each setting goes straight to its final value, or to
