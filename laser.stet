@@ -29,7 +29,8 @@ export fn default_effort() -> Effort { Effort {} }
 
 // The answer to a request.
 pub data Plan {
-  // The nearest allowed setup that has the locked values.
+  // The wanted setup if it's allowed, and otherwise the nearest allowed one that has the locked
+  // values and is acceptable.
   setup: Setup,
   // The limits that stop a setting from moving one step away from that setup.
   bindings: List<Binding>,
@@ -42,7 +43,7 @@ pub data Plan {
 
 // Why there's no plan.
 pub type Refusal =
-  // No allowed setup has the locked values.
+  // No allowed setup has the locked values and is acceptable.
   | nothing_fits
   // The search reached the effort's max_splits, so there may or may not be an answer.
   | out_of_effort
@@ -130,18 +131,32 @@ export fn Unit.plan(self, current: Setup, request: Request, effort: Effort) -> P
   // A request that's allowed comes back unchanged.
   claim if @envelope.allows(request.wanted) { succeeds and result.setup == request.wanted }
 
-  // No allowed setup with the locked values is nearer, or as near and lower. None exists if nothing
-  // fits.
+  // Any other request's answer is acceptable in all three settings.
+  claim if succeeds and not @envelope.allows(request.wanted) { request.accepts(result.setup) }
+
+  // No value is ever altered past the lowest or the highest that the customer gave.
+  claim every setting: Setting {
+    if succeeds and result.setup.get(setting) != request.wanted.get(setting) {
+      (bounds, steps) = (request.acceptable.get(setting), result.setup.get(setting))
+      (bounds.lowest else steps) <= steps <= (bounds.highest else steps)
+    }
+  }
+
+  // No allowed and acceptable setup with the locked values is nearer, or as near and lower. None
+  // exists if nothing fits.
   claim every other: Setup {
-    if @envelope.allows(other) and request.is_kept_by(other) {
+    if @envelope.allows(other) and request.is_kept_by(other) and request.accepts(other) {
       if succeeds { not request.goal().prefers(other, result.setup) } else { fails :out_of_effort }
     }
   }
 
-  // Whatever the priorities, no value is further from the request than the other two make it.
+  // Whatever the priorities, no value is further from the request than the other two and its
+  // own acceptable values make it.
   claim every setting: Setting {
     every steps: i32 {
-      if succeeds and @envelope.allows(result.setup.changed(setting, steps)) {
+      if succeeds
+          and @envelope.allows(result.setup.changed(setting, steps))
+          and request.acceptable.get(setting).has(steps) {
         request.goal().distance(result.setup, setting)
           <= request.goal().distance(result.setup.changed(setting, steps), setting)
       }
@@ -228,11 +243,15 @@ export fn Unit.plan(self, current: Setup, request: Request, effort: Effort) -> P
 
   claim if succeeds { result.bindings == bindings.find(@envelope, result.setup) }
 
-  // A value that falls short of the request has a limit in its way.
+  // A value that falls short of the request has a limit in its way, unless it's at the end of the
+  // acceptable values and the wanted one is beyond that.
   claim every setting: Setting {
     if succeeds and result.setup.get(setting) != request.wanted.get(setting) {
       is_below = result.setup.get(setting) < request.wanted.get(setting)
+      bounds = request.acceptable.get(setting)
+      end = if is_below { bounds.highest } else { bounds.lowest }
       bindings.stops(result.bindings, setting, if is_below { :up } else { :down })
+        or end == Int(result.setup.get(setting))
     }
   }
 

@@ -1,7 +1,7 @@
 import random
 import ./src/bindings { Direction }
 import ./src/goals { Priority }
-import ./src/requests { Locks }
+import ./src/requests { Acceptable, Bounds, Locks }
 import ./src/samples
 import ./src/setups { Setting }
 
@@ -356,4 +356,107 @@ test "a limit named `length sweeps` leaves the length jumping" {
   unit = "{motors}\nlength sweeps: length <= 9000\ngap: length < 300 or length > 400"
   expect Unit.compile(unit).broken_limits(setup(1, 0, 9001)) == ["length sweeps"]
   expect route(unit, setup(1000, 40, 500)) == "length 1000,40,500"
+}
+
+const sample_unit = """
+  rate 1..2000
+  energy 0..400
+  length 190..20000
+  average power: rate * energy <= 40_000
+  peak power: 2 * energy <= length
+  resonance: rate < 410 or rate > 430
+  compressor: if length < 300 and rate > 1000 then energy <= 20
+  """
+
+fn at_least(lowest: Int) -> Bounds { Bounds { lowest } }
+fn at_most(highest: Int) -> Bounds { Bounds { highest } }
+fn between(lowest: Int, highest: Int) -> Bounds { Bounds { lowest, highest } }
+
+fn ask_within(
+  wanted: Setup,
+  rate: Bounds = Bounds {},
+  energy: Bounds = Bounds {},
+  length: Bounds = Bounds {},
+  priority: Priority = :rate_energy_length,
+  locks: Locks = Locks {},
+  unit: Str = sample_unit,
+) -> Plan {
+  request = Request { wanted, priority, locks, acceptable: Acceptable { rate, energy, length } }
+  Unit.compile(unit).plan(setup(1000, 40, 250), request, Effort {})
+}
+
+fn stops(plan: Plan) -> List<Text> {
+  plan.bindings.map(one => "{one.setting.name} {one.direction.name}: {one.limit}")
+}
+
+fn setups_on_the_way(plan: Plan) -> List<Setup>? {
+  plan.order.map(changes => changes.map(change => change.setup))
+}
+
+test "a lowest value makes a setting that matters more give way" {
+  wanted = setup(450, 100, 250)
+  plan = ask_within(wanted, energy: at_least(95))
+  expect plan.setup == setup(409, 97, 250)
+  expect stops(plan) == ["rate up: resonance", "energy up: average power"]
+  expect setups_on_the_way(plan) == some([setup(409, 40, 250), setup(409, 97, 250)])
+
+  expect ask_within(wanted, energy: at_least(89)).setup == setup(449, 89, 250)
+  expect ask_within(wanted, energy: at_least(88)).setup == setup(450, 88, 250)
+}
+
+test "a highest value makes a setting that matters more give way" {
+  wanted = setup(100, 300, 250)
+  plan = ask_within(wanted, length: at_most(401), priority: :energy_rate_length)
+  expect plan.setup == setup(100, 200, 400)
+  expect stops(plan) == ["energy up: peak power", "length down: peak power"]
+  expect ask_within(wanted, priority: :energy_rate_length).setup == setup(100, 300, 600)
+}
+
+test "several settings may have acceptable values" {
+  wanted = setup(450, 100, 250)
+  expect ask_within(wanted, rate: at_least(431), energy: at_least(92)).setup == setup(434, 92, 250)
+  expect ask_within(wanted, rate: at_least(431), energy: at_least(93)) fails :nothing_fits
+}
+
+test "acceptable values choose the side of a band" {
+  wanted = setup(420, 40, 250)
+  expect ask_within(wanted).setup == setup(409, 40, 250)
+  expect ask_within(wanted, rate: at_least(415)).setup == setup(431, 40, 250)
+  expect ask_within(wanted, rate: between(410, 430)) fails :nothing_fits
+}
+
+test "neither a lock nor an acceptable value gives way to the other" {
+  (wanted, locks) = (setup(450, 100, 250), Locks { energy: true })
+  expect ask_within(wanted, rate: between(400, 500), locks: locks).setup == setup(400, 100, 250)
+  expect ask_within(wanted, rate: between(401, 500), locks: locks) fails :nothing_fits
+  expect ask_within(wanted, energy: at_most(99), locks: locks) fails :nothing_fits
+}
+
+test "acceptable values may be any numbers" {
+  wanted = setup(5000, 10, 250)
+  wide = each(between(-5, 2_147_483_647), between(Int.min_value(), Int.max_value()))
+  expect ask_within(wanted, rate: wide).setup == setup(2000, 10, 250)
+
+  empty = each(at_least(2001), at_least(1 << 32), at_most(0), between(500, 499))
+  expect ask_within(wanted, rate: empty) fails :nothing_fits
+}
+
+test "an order may park at a value that isn't acceptable" {
+  plan = ask_within(setup(300, 150, 400), energy: between(120, 150), unit: motors)
+  expect plan.setup == setup(300, 133, 400)
+  expect plan.order is some(changes)
+    and changes.size == 4
+    and changes.filter(one => one.parks).map(one => (one.setting, one.setup.energy))
+      == [(:energy, 0)]
+}
+
+test "an allowed request comes back unchanged, even if it isn't acceptable" {
+  energy = each(at_least(95), at_most(49), at_least(401), between(60, 40))
+  plan = ask_within(setup(100, 50, 250), energy: energy, locks: Locks { energy: each(false, true) })
+  expect plan.setup == setup(100, 50, 250)
+}
+
+test "any other request is made acceptable, and an acceptable end isn't a binding" {
+  plan = ask_within(setup(420, 40, 250), rate: at_least(500), length: at_most(200))
+  expect plan.setup == setup(500, 40, 200) and plan.bindings.is_empty()
 }

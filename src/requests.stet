@@ -1,4 +1,4 @@
-// Applies a customer's locks and priorities to the search.
+// Applies a customer's locks, acceptable values and priorities to the search.
 
 import ./envelopes { Envelope }
 import ./goals { Goal, Priority }
@@ -16,8 +16,46 @@ pub fn Locks.has(self, setting: Setting) -> Bool {
   }
 }
 
-// What a customer asks for. The wanted values may be any numbers, even outside the unit's ranges.
-pub data Request { wanted: Setup, priority: Priority, locks: Locks = Locks {} }
+// One setting's lowest and highest acceptable values, both included. Either may be left out.
+pub data Bounds { lowest: Int? = none, highest: Int? = none }
+
+// Returns the acceptable part of a span, if there is one.
+fn Bounds.narrow(self, span: Span) -> Span? {
+  low = max(@lowest else span.low, span.low)
+  high = min(@highest else span.high, span.high)
+  if low <= high { Span { low: i32(low), high: i32(high) } } else { none }
+}
+
+pub spec fn Bounds.has(self, steps: i32) -> Bool {
+  not (@lowest is some(lowest) and steps < lowest)
+    and not (@highest is some(highest) and steps > highest)
+}
+
+// The values that the customer will accept in place of the wanted setup. Zeroed, it accepts any.
+pub data Acceptable {
+  rate: Bounds = Bounds {},
+  energy: Bounds = Bounds {},
+  length: Bounds = Bounds {},
+}
+
+pub fn Acceptable.get(self, setting: Setting) -> Bounds {
+  claim result == [@rate, @energy, @length][Int(setting)]
+
+  match setting {
+    :rate => @rate
+    :energy => @energy
+    :length => @length
+  }
+}
+
+// What a customer asks for. The wanted and the acceptable values may be any numbers, even outside
+// the unit's ranges.
+pub data Request {
+  wanted: Setup,
+  priority: Priority,
+  locks: Locks = Locks {},
+  acceptable: Acceptable = Acceptable {},
+}
 
 pub spec fn Request.goal(self) -> Goal { Goal { wanted: @wanted, priority: @priority } }
 
@@ -27,14 +65,27 @@ pub spec fn Request.is_kept_by(self, setup: Setup) -> Bool {
     and (not @locks.length or setup.length == @wanted.length)
 }
 
-// Finds the nearest allowed setup that has the locked values.
+pub spec fn Request.accepts(self, setup: Setup) -> Bool {
+  @acceptable.rate.has(setup.rate)
+    and @acceptable.energy.has(setup.energy)
+    and @acceptable.length.has(setup.length)
+}
+
+// Returns the wanted setup if it's allowed, and otherwise finds the nearest allowed one that has
+// the locked values and is acceptable.
 pub fn Request.nearest(self, envelope: Envelope, max_splits: u32) -> Outcome {
   claim if result is :found(best) { envelope.allows(best) and @is_kept_by(best) }
+  claim if result is :found(best) { best == @wanted or @accepts(best) }
   claim if envelope.allows(@wanted) { result == :found(@wanted) }
   claim every setup: Setup {
-    if envelope.allows(setup) and @is_kept_by(setup) {
+    if envelope.allows(setup) and @is_kept_by(setup) and @accepts(setup) {
       result is not :nothing_fits and if result is :found(best) { not @goal().prefers(setup, best) }
     }
+  }
+
+  // The search only covers acceptable setups, so it could miss a wanted one that's allowed.
+  if @acceptable != Acceptable {} and envelope.broken_by(@wanted).is_empty() {
+    return :found(@wanted)
   }
 
   region = @open_region(envelope.ranges) else return :nothing_fits
@@ -42,7 +93,7 @@ pub fn Request.nearest(self, envelope: Envelope, max_splits: u32) -> Outcome {
   search.nearest(envelope.limits, region, goal, max_splits)
 }
 
-// Returns the part of the ranges that has the locked values, or none if one is out of range.
+// Returns the part of the ranges that's acceptable and has the locked values, if there is one.
 fn Request.open_region(self, ranges: Region) -> Region? {
   Region {
     rate: try @open_span(ranges, :rate),
@@ -52,7 +103,9 @@ fn Request.open_region(self, ranges: Region) -> Region? {
 }
 
 fn Request.open_span(self, ranges: Region, setting: Setting) -> Span? {
-  (range, steps) = (ranges.get(setting), @wanted.get(setting))
-  if not @locks.has(setting) { return range }
-  if range.has(steps) { Span { low: steps, high: steps } } else { none }
+  span = try @acceptable.get(setting).narrow(ranges.get(setting))
+  if not @locks.has(setting) { return span }
+
+  steps = @wanted.get(setting)
+  if span.has(steps) { Span { low: steps, high: steps } } else { none }
 }

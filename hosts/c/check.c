@@ -208,7 +208,7 @@ static int32_t random_steps(Worker *worker, int32_t highest) {
 }
 
 static laser_Request random_request(Worker *worker) {
-  laser_Request request;
+  laser_Request request = {0};
   request.wanted.rate = random_steps(worker, worker->model->highest.rate);
   request.wanted.energy = random_steps(worker, worker->model->highest.energy);
   request.wanted.length = random_steps(worker, worker->model->highest.length);
