@@ -89,6 +89,17 @@ fn check_order(sample: samples.Sample, current: Setup, request: Request, plan: P
   expect before == plan.setup
 }
 
+fn check_plan(sample: samples.Sample, unit: Unit, current: Setup, request: Request) {
+  if sample.model_answer(request) is some(best) {
+    plan = unit.plan(current, request, Effort {})
+    expect plan.setup == best
+    expect plan.bindings == model_bindings(sample, best)
+    check_order(sample, current, request, plan)
+  } else {
+    expect unit.plan(current, request, Effort {}) fails :nothing_fits
+  }
+}
+
 test "plans agree with the model" (seed: u32) {
   var rng = random.new(seed)
   sample = samples.random_sample(edit rng)
@@ -108,15 +119,9 @@ test "plans agree with the model" (seed: u32) {
 
     expect unit.broken_limits(request.wanted) == sample.broken_by(request.wanted)
 
-    open = sample.allowed.filter(one => samples.keeps_locks(request, one))
-    if samples.model_nearest(open, request.wanted, request.priority) is some(best) {
-      plan = unit.plan(current, request, Effort {})
-      expect plan.setup == best
-      expect plan.bindings == model_bindings(sample, best)
-      check_order(sample, current, request, plan)
-    } else {
-      expect unit.plan(current, request, Effort {}) fails :nothing_fits
-    }
+    check_plan(sample, unit, current, request)
+    acceptable = sample.random_acceptable(edit rng)
+    check_plan(sample, unit, current, Request { ..request, acceptable })
   }
 }
 

@@ -4,7 +4,7 @@
 import random
 import ./drawn { Condition, pick, setting_names, value_of }
 import ./goals { Priority }
-import ./requests { Locks, Request }
+import ./requests { Acceptable, Bounds, Locks, Request }
 import ./setups { Setup }
 
 // Every range lies within this many steps above the unit's origin.
@@ -126,8 +126,37 @@ pub fn Sample.random_request(self, edit rng: random.Rng) -> Request {
   }
 }
 
-pub fn keeps_locks(request: Request, setup: Setup) -> Bool {
+fn keeps_locks(request: Request, setup: Setup) -> Bool {
   (not request.locks.rate or setup.rate == request.wanted.rate)
     and (not request.locks.energy or setup.energy == request.wanted.energy)
     and (not request.locks.length or setup.length == request.wanted.length)
+}
+
+// An end may be outside its range, beyond the wanted value or beyond the other end.
+pub fn Sample.random_acceptable(self, edit rng: random.Rng) -> Acceptable {
+  bounds = setting_names.map(name => {
+    lowest = value_of(@origin, name) - 1 + rng.below(top)
+    highest = lowest - 1 + rng.below(top + 3)
+    Bounds {
+      lowest: if rng.below(3) == 0 { lowest } else { none },
+      highest: if rng.below(3) == 0 { highest } else { none },
+    }
+  })
+
+  Acceptable { rate: bounds[0], energy: bounds[1], length: bounds[2] }
+}
+
+fn is_acceptable(request: Request, setup: Setup) -> Bool {
+  Acceptable { rate, energy, length } = request.acceptable
+  [(rate, setup.rate), (energy, setup.energy), (length, setup.length)].all(((bounds, steps)) => {
+    (bounds.lowest else Int.min_value()) <= steps <= (bounds.highest else Int.max_value())
+  })
+}
+
+// Returns the setup that a request should get, or none if nothing fits.
+pub fn Sample.model_answer(self, request: Request) -> Setup? {
+  if @allowed.has(request.wanted) { return request.wanted }
+
+  open = @allowed.filter(one => keeps_locks(request, one) and is_acceptable(request, one))
+  model_nearest(open, request.wanted, request.priority)
 }

@@ -210,6 +210,8 @@ test "orders that sweep and park agree with the model" (seed: u32) {
       wanted: model.end,
       priority: pick(edit rng, Priority.all),
       locks: model.locks,
+      // The end is allowed, so it's the answer whatever these are, and they mustn't affect the way.
+      acceptable: sample.random_acceptable(edit rng),
     }
 
     effort = Effort {
