@@ -58,6 +58,59 @@ ask 1 hosts/c/sample.unit 1000,40,250 420,10,250 rate,energy,length rate <<END
 no allowed setup has the locked values
 END
 
+ask 0 hosts/c/sample.unit 1000,40,250 450,100,250 rate,energy,length energy=95.. <<END
+nearest: rate 409, energy 97, length 250
+rate can't go up: resonance
+energy can't go up: average power
+1. change rate: rate 409, energy 40, length 250
+2. change energy: rate 409, energy 97, length 250
+END
+
+ask 0 hosts/c/sample.unit 1000,40,250 100,300,250 energy,rate,length length=..401 <<END
+nearest: rate 100, energy 200, length 400
+energy can't go up: peak power
+length can't go down: peak power
+1. change rate: rate 100, energy 40, length 250
+2. change length: rate 100, energy 40, length 400
+3. change energy: rate 100, energy 200, length 400
+END
+
+# The loops below split their lists at spaces, to give several arguments.
+for rest in 'energy rate=400..500' 'rate=400..500 energy' 'energy=100..100 energy rate=..+500'; do
+  ask 0 hosts/c/sample.unit 1000,40,250 450,100,250 rate,energy,length $rest <<END
+nearest: rate 400, energy 100, length 250
+rate can't go up: average power
+energy can't go up: average power
+1. change rate: rate 400, energy 40, length 250
+2. change energy: rate 400, energy 100, length 250
+END
+done
+
+huge=99999999999999999999999
+for rest in rate=-5..2147483647 rate=..4294967296 "rate=-$huge..$huge"; do
+  ask 0 hosts/c/sample.unit 1000,40,250 5000,10,250 rate,energy,length $rest <<END
+nearest: rate 2000, energy 10, length 250
+rate can't go up: rate
+1. change energy: rate 1000, energy 10, length 250
+2. change rate: rate 2000, energy 10, length 250
+END
+done
+
+for rest in 'rate=431.. energy=93..' rate=410..430 'energy rate=401..500' rate=2001.. \
+  rate=500..400 "energy=$huge.." length=..0; do
+  ask 1 hosts/c/sample.unit 1000,40,250 450,100,250 rate,energy,length $rest <<END
+no allowed setup is acceptable
+END
+done
+
+for rest in energy=.. energy=95 energy=9x.. power=1..2 'energy=95.. energy=..100' energy= =1..2 \
+  energy=-.. energy=1...2 energy=1..2.. energy=..9x energy=1.5.. energy2=1.. 'rate=1.. rate=1..'; do
+  ask 2 hosts/c/sample.unit 1000,40,250 450,100,250 rate,energy,length $rest <<END
+usage: ask FILE CURRENT WANTED PRIORITY [LOCKED | SETTING=[LOWEST]..[HIGHEST]]...
+as in: ask sample.unit 1000,40,250 420,300,250 rate,length,energy energy rate=100..
+END
+done
+
 printf 'rate 1..9\npower: rate * rate < 5\n' >dist/bad.unit
 ask 2 dist/bad.unit 1,1,1 1,1,1 rate,energy,length <<END
 dist/bad.unit:2: rate is multiplied by itself

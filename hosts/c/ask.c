@@ -1,5 +1,6 @@
 // Asks the library about one request, and prints the plan.
 #include "laser.h"
+#include <ctype.h>
 #include <errno.h>
 #include <inttypes.h>
 #include <stdio.h>
@@ -14,8 +15,9 @@ static const char *const priorities[] = {
 };
 
 static int usage(void) {
-  fputs("usage: ask FILE CURRENT WANTED PRIORITY [LOCKED]...\n"
-        "as in: ask sample.unit 1000,40,250 420,300,250 rate,length,energy energy\n", stderr);
+  fputs("usage: ask FILE CURRENT WANTED PRIORITY [LOCKED | SETTING=[LOWEST]..[HIGHEST]]...\n"
+        "as in: ask sample.unit 1000,40,250 420,300,250 rate,length,energy energy rate=100..\n",
+        stderr);
   return 2;
 }
 
@@ -46,6 +48,40 @@ static bool parse_lock(const char *text, laser_Locks *locks) {
   else if (strcmp(text, "length") == 0) locks->length = true;
   else return false;
   return true;
+}
+
+// Reads a whole number if the text starts with one, and moves past it. One that's too large for
+// strtoll comes back as the nearest that isn't, which is just as far outside every range.
+static laser_IntOrNone parse_end(const char **text) {
+  const char *digits = *text + (**text == '-' || **text == '+');
+  if (!isdigit((unsigned char)*digits)) return (laser_IntOrNone){0};
+
+  char *rest;
+  laser_IntOrNone end = {.is_some = true, .value = strtoll(*text, &rest, 10)};
+  *text = rest;
+  return end;
+}
+
+static bool is_given(laser_Bounds bounds) { return bounds.lowest.is_some || bounds.highest.is_some; }
+
+// Reads "LOWEST..HIGHEST", which may leave out one of the two.
+static bool parse_bounds(const char *text, laser_Bounds *bounds) {
+  bounds->lowest = parse_end(&text);
+  if (strncmp(text, "..", 2) != 0) return false;
+  text += 2;
+  bounds->highest = parse_end(&text);
+  return *text == '\0' && is_given(*bounds);
+}
+
+// Reads "SETTING=LOWEST..HIGHEST", unless that setting already has its acceptable values.
+static bool parse_acceptable(const char *text, laser_Acceptable *acceptable) {
+  laser_Bounds *bounds[] = {&acceptable->rate, &acceptable->energy, &acceptable->length};
+  for (int i = 0; i < 3; i++) {
+    size_t size = strlen(settings[i]);
+    if (strncmp(text, settings[i], size) != 0 || text[size] != '=') continue;
+    return !is_given(*bounds[i]) && parse_bounds(text + size + 1, bounds[i]);
+  }
+  return false;
 }
 
 // Returns all of a file, which the caller frees, or NULL with errno set.
@@ -102,12 +138,19 @@ static void print_plan(const laser_Plan *plan) {
   }
 }
 
+static const char *explain(laser_Refusal refusal, laser_Acceptable acceptable) {
+  if (refusal != laser_Refusal_nothing_fits) return "the search gave up";
+  if (is_given(acceptable.rate) || is_given(acceptable.energy) || is_given(acceptable.length)) {
+    return "no allowed setup is acceptable";
+  }
+  return "no allowed setup has the locked values";
+}
+
 static int answer(const laser_Unit *unit, laser_Setup current, laser_Request request) {
   laser_Effort effort = laser_default_effort();
   laser_PlanOrRefusal plan = laser_Unit_plan(unit, &current, &request, &effort);
   if (plan.kind == laser_PlanOrRefusal_failed) {
-    puts(plan.failed == laser_Refusal_nothing_fits ? "no allowed setup has the locked values"
-                                                   : "the search gave up");
+    puts(explain(plan.failed, request.acceptable));
     return 1;
   }
 
@@ -122,7 +165,8 @@ int main(int argc, char **argv) {
   if (argc < 5 || !parse_setup(argv[2], &current) || !parse_setup(argv[3], &request.wanted) ||
       !parse_priority(argv[4], &request.priority)) return usage();
   for (int i = 5; i < argc; i++) {
-    if (!parse_lock(argv[i], &request.locks)) return usage();
+    if (!parse_lock(argv[i], &request.locks) &&
+        !parse_acceptable(argv[i], &request.acceptable)) return usage();
   }
 
   size_t size;
