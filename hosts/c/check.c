@@ -109,6 +109,17 @@ static bool keeps_locks(const laser_Request *request, laser_Setup setup) {
          (!request->locks.length || setup.length == request->wanted.length);
 }
 
+static bool is_within(laser_Bounds bounds, int32_t steps) {
+  return (!bounds.lowest.is_some || bounds.lowest.value <= steps) &&
+         (!bounds.highest.is_some || steps <= bounds.highest.value);
+}
+
+static bool is_acceptable(const laser_Request *request, laser_Setup setup) {
+  return is_within(request->acceptable.rate, setup.rate) &&
+         is_within(request->acceptable.energy, setup.energy) &&
+         is_within(request->acceptable.length, setup.length);
+}
+
 static int32_t steps_of(laser_Setup setup, laser_Setting setting) {
   if (setting == laser_Setting_rate) return setup.rate;
   return setting == laser_Setting_energy ? setup.energy : setup.length;
@@ -129,7 +140,10 @@ static laser_Setup changed(laser_Setup setup, laser_Setting setting, int32_t ste
 static void check_plan(const Model *model, const laser_Request *request, const laser_Plan *plan) {
   CHECK(allows(model, plan->setup) && keeps_locks(request, plan->setup));
   CHECK(is_same(plan->setup, request->wanted) == allows(model, request->wanted));
-  CHECK(is_same(plan->setup, request->wanted) || plan->bindings.size > 0);
+  if (is_same(plan->setup, request->wanted)) return;
+
+  CHECK(is_acceptable(request, plan->setup));
+  CHECK(plan->bindings.size > 0 || !is_acceptable(request, request->wanted));
 }
 
 // Returns the furthest value toward `goal` that one setting may jump to, or else its present one.
@@ -196,6 +210,7 @@ static void check_order(const Model *model, laser_Setup current, const laser_Req
 typedef struct {
   const Model *model;
   const laser_Unit *unit;
+  bool gives_bounds;
   unsigned seed;
   int plans, orders, staircases;
   double total_ms, worst_ms;
@@ -207,6 +222,15 @@ static int32_t random_steps(Worker *worker, int32_t highest) {
   return rand_r(&worker->seed) % 2 ? steps : steps >> rand_r(&worker->seed) % 12;
 }
 
+// These are drawn without regard to the wanted value, which they often leave out.
+static laser_Bounds random_bounds(Worker *worker, int32_t highest) {
+  int64_t low = random_steps(worker, highest), high = low + random_steps(worker, highest);
+  laser_Bounds bounds = {0};
+  if (rand_r(&worker->seed) % 4 == 0) bounds.lowest = (laser_IntOrNone){.is_some = true, .value = low};
+  if (rand_r(&worker->seed) % 4 == 0) bounds.highest = (laser_IntOrNone){.is_some = true, .value = high};
+  return bounds;
+}
+
 static laser_Request random_request(Worker *worker) {
   laser_Request request = {0};
   request.wanted.rate = random_steps(worker, worker->model->highest.rate);
@@ -216,6 +240,11 @@ static laser_Request random_request(Worker *worker) {
   request.locks.rate = rand_r(&worker->seed) % 6 == 0;
   request.locks.energy = rand_r(&worker->seed) % 6 == 0;
   request.locks.length = rand_r(&worker->seed) % 6 == 0;
+  if (!worker->gives_bounds) return request;
+
+  request.acceptable.rate = random_bounds(worker, worker->model->highest.rate);
+  request.acceptable.energy = random_bounds(worker, worker->model->highest.energy);
+  request.acceptable.length = random_bounds(worker, worker->model->highest.length);
   return request;
 }
 
@@ -245,7 +274,8 @@ static void *work(void *argument) {
 
     if (plan.kind == laser_PlanOrRefusal_failed) {
       CHECK(plan.failed == laser_Refusal_nothing_fits && !allows(worker->model, request.wanted));
-      CHECK(!keeps_locks(&request, current) || !allows(worker->model, current));
+      CHECK(!keeps_locks(&request, current) || !is_acceptable(&request, current) ||
+            !allows(worker->model, current));
       continue;
     }
 
@@ -261,7 +291,7 @@ static void *work(void *argument) {
 }
 
 // Returns how many of the orders were staircases.
-static int check_model(const Model *model) {
+static int check_model(const Model *model, bool gives_bounds) {
   char text[sizeof table_limits + 100];
   int size = snprintf(text, sizeof text, "rate 1..%d\nenergy 1..%d\nlength 1..%d\n%s%s",
                       model->highest.rate, model->highest.energy, model->highest.length, model->limits,
@@ -272,7 +302,7 @@ static int check_model(const Model *model) {
   pthread_t threads[thread_count];
   Worker workers[thread_count], all = {0};
   for (int i = 0; i < thread_count; i++) {
-    workers[i] = (Worker){.model = model, .unit = &unit.ok, .seed = i + 1};
+    workers[i] = (Worker){.model = model, .unit = &unit.ok, .gives_bounds = gives_bounds, .seed = i + 1};
     CHECK(pthread_create(&threads[i], NULL, work, &workers[i]) == 0);
   }
   for (int i = 0; i < thread_count; i++) {
@@ -299,7 +329,12 @@ int main(void) {
                    400000 / row);
   }
 
-  int staircases = 0;
-  for (size_t i = 0; i < sizeof models / sizeof *models; i++) staircases += check_model(&models[i]);
-  CHECK(staircases > 100);
+  for (int gives_bounds = 0; gives_bounds < 2; gives_bounds++) {
+    puts(gives_bounds ? "With acceptable values:" : "Without acceptable values:");
+    int staircases = 0;
+    for (size_t i = 0; i < sizeof models / sizeof *models; i++) {
+      staircases += check_model(&models[i], gives_bounds);
+    }
+    CHECK(staircases > 100);
+  }
 }
