@@ -9,7 +9,7 @@ there and, when it finds one, an order for changing the settings. It never touch
     dist/ask hosts/c/sample.unit 1000,40,250 420,300,250 rate,length,energy energy
 
 The arguments are the unit's description, its current rate, energy and length, the wanted ones, the
-settings from most to least important, and any that are locked.
+settings from most to least important, and then any locks and acceptable values, in any order.
 
     nearest: rate 133, energy 300, length 600
     rate can't go up: average power
@@ -19,6 +19,23 @@ settings from most to least important, and any that are locked.
     1. change rate: rate 133, energy 40, length 250
     2. change length: rate 133, energy 40, length 600
     3. change energy: rate 133, energy 300, length 600
+
+## Acceptable values
+A request may give a lowest and a highest acceptable value for each setting, as in `energy=95..`,
+`length=..400` or `rate=400..500`. Both ends are included, and they may be any whole numbers. This
+request would get rate 450 and energy 88, but the material needs an energy of at least 95.
+
+    dist/ask hosts/c/sample.unit 1000,40,250 450,100,250 rate,energy,length energy=95..
+
+    nearest: rate 409, energy 97, length 250
+    rate can't go up: resonance
+    energy can't go up: average power
+    1. change rate: rate 409, energy 40, length 250
+    2. change energy: rate 409, energy 97, length 250
+
+With `rate=431..` as well, nothing fits, so it prints "no allowed setup is acceptable" and exits
+with 1. A request that's already allowed still comes back unchanged, even if it's outside its own
+acceptable values.
 
 ## Sweeping and parking
 In hosts/c/motors.unit, motors drive the rate and the energy, so they pass through every value on
@@ -100,6 +117,7 @@ int main(void) {
     .wanted = {.rate = 500, .energy = 100, .length = 250},
     .priority = laser_Priority_rate_energy_length,
     .locks = {.energy = true},
+    .acceptable = {.rate = {.lowest = {.is_some = true, .value = 350}}},
   };
   laser_Effort effort = laser_default_effort();
 
@@ -117,6 +135,9 @@ int main(void) {
 ```
 - **Nearest** means that the most important setting is as close as it can be, then the second, and
   then the third. A lock outranks them all.
+- **Acceptable values** narrow the choice when the wanted setup isn't allowed. An end that's left
+  zeroed isn't given. They're only about where the laser ends up, so an order may pass through other
+  values, or park at one. They aren't limits, and are never listed as binding, broken or in the way.
 - **A limit binds** if moving one setting of the answer by one step would break it.
 - **An order** lists the setup after each change. It changes each setting once if that's possible,
   otherwise tries a staircase of smaller changes, and only then parks, even if that would be
@@ -134,9 +155,10 @@ int main(void) {
 - **With no order, `in_the_way` says why.** Each way of changing each differing setting once has a
   first forbidden setup, and it names the limits that those break, with the ranges first. It's empty
   if there's an order, or if only `effort.max_changes` rules out changing each setting once.
-- **A refusal** is `nothing_fits` if no allowed setup has the locked values, or `out_of_effort` if
-  the search reached `effort.max_splits`. A higher `max_splits` or another priority may then find
-  the answer. With fine steps, the search has been seen to give up in two kinds of place:
+- **A refusal** is `nothing_fits` if no allowed setup has the locked values and is acceptable, or
+  `out_of_effort` if the search reached `effort.max_splits`. A higher `max_splits` or another
+  priority may then find the answer. With fine steps, the search has been seen to give up in two
+  kinds of place:
   - Where the window between a floor and a ceiling closes to less than one step of a setting. Even a
     wide window may do that, when the setting that matters most goes as far as it can.
   - Where limits meet along a curve, other than a floor and a ceiling on the same sum or product, or
@@ -164,11 +186,13 @@ The claims are in laser.stet. For every description that's accepted:
 For every unit, current setup, request and effort:
 - The answer, and each setup along the way, is within the ranges and satisfies all the limits.
 - So is each setup that a sweeping setting passes through.
-- A request that's allowed comes back unchanged.
+- A request that's allowed comes back unchanged, whatever its acceptable values are. Any other
+  answer is acceptable in all three settings. So no value of an answer is ever altered past the
+  lowest or the highest that was given.
 - The answer has the locked values. A locked setting is never parked, and after each change it has
   its current value or the locked one.
-- No allowed setup with the locked values is nearer, and a tie goes to the lower values.
-  `nothing_fits` means that there's no such setup at all.
+- No allowed and acceptable setup with the locked values is nearer, and a tie goes to the lower
+  values. `nothing_fits` means that there's no such setup at all.
 - An order changes one setting at a time, and ends at the answer. It has at most `max_changes`
   changes. Either each change goes toward the final value and never past it, and none parks, or each
   setting goes to its final value straight or by way of its parking value, with just that change
@@ -180,7 +204,8 @@ For every unit, current setup, request and effort:
 - The limits in the way are just those that "Calling it" describes. With no order, there's at least
   one, unless only `max_changes` rules out changing each setting once.
 - A limit is listed as binding, for a setting and a direction, just when one step that way would
-  break it. So each value that falls short of the request has one.
+  break it. So each value that falls short of the request has one, unless it's at an end of the
+  acceptable values and the wanted one is beyond that end.
 - The list of broken limits names each one that a setup breaks, and no other. Here, in the
   bindings and in the way, the names are those of the text.
 
@@ -203,6 +228,8 @@ For every call, whatever bytes a description has:
 - That bindings, broken limits and the limits in the way come in the right order, and none twice.
 - That the lines on sweeping and parking change no binding or refusal, and that a sweep over two
   billion values is quick to check.
+- That a staircase may pass through values that aren't acceptable, that a zeroed `acceptable` gives
+  none, and how the small caller reads them.
 - That staircases are found, with as few changes as taking turns can give. Between a floor and a
   ceiling on two settings, that's also compared with trying every order that takes no detour. With
   other limits, a staircase may be missed, or a shorter one may exist.
@@ -214,6 +241,7 @@ For every call, whatever bytes a description has:
 
 The tests compare the library with trying every setup of random units, whose ranges are narrow but
 may be as high as 2,000,000,000. test/hosts.sh runs seven full-sized units from C on several
-threads, and works out for itself which requests should get an order, and how long each should be.
+threads, with and without acceptable values, and works out for itself which requests should get an
+order, and how long each should be.
 
 No rule rests on a check at run time.
