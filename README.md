@@ -183,31 +183,35 @@ The claims are in laser.stet. For every description that's accepted:
 - No line has text both before and after a vertical tab, a form feed, U+0085, U+2028 or U+2029.
   Refusing a bare CR is only tested.
 
-For every unit, current setup, request and effort:
-- The answer, and each setup along the way, is within the ranges and satisfies all the limits.
-- So is each setup that a sweeping setting passes through.
-- A request that's allowed comes back unchanged, whatever its acceptable values are. Any other
-  answer is acceptable in all three settings. So no value of an answer is ever altered past the
-  lowest or the highest that was given.
-- The answer has the locked values. A locked setting is never parked, and after each change it has
-  its current value or the locked one.
-- No allowed and acceptable setup with the locked values is nearer, and a tie goes to the lower
-  values. `nothing_fits` means that there's no such setup at all.
-- An order changes one setting at a time, and ends at the answer. It has at most `max_changes`
-  changes. Either each change goes toward the final value and never past it, and none parks, or each
-  setting goes to its final value straight or by way of its parking value, with just that change
-  marked.
-- If changing each setting once would work, and `max_changes` allows that many, there's an order. It
-  has one change for each setting that differs. Whatever the effort, nothing is then parked.
-- If parking would work within `max_changes`, there's an order, whatever `max_splits` is. If it
-  parks, no order that parks is shorter. That a staircase comes first is only tested.
+For every request, whatever the unit, the current setup and the effort:
+- A request that's allowed comes back unchanged, even if it's outside its own acceptable values.
+- `nothing_fits` means that no allowed setup has the locked values and is acceptable.
+
+A request that isn't already allowed may be refused as `out_of_effort`, and nothing is proved about
+how often. So the rules below hold for each plan that's returned:
+- The answer is within the ranges, satisfies all the limits and has the locked values.
+- Unless it's the wanted setup, it's acceptable in all three settings. So no value of an answer is
+  ever altered past the lowest or the highest that was given.
+- No allowed and acceptable setup with the locked values is nearer. A tie goes to the lower values.
+- The setup after each change is allowed, and so is each one that a sweeping setting passes through.
+  The values that a jump skips aren't checked.
+- A locked setting is never parked. After each change it has its current value or the locked one.
+- An order changes one setting at a time, ends at the answer, and has at most `max_changes` changes.
+- In an order that doesn't park, each change goes toward the final value and never past it. In one
+  that parks, each setting goes to its final value straight or by way of its parking value, and only
+  the change to the parking value is marked.
+- If changing each setting once would work, nothing is parked. If `max_changes` allows that many
+  changes, there's an order, with one change for each setting that differs.
+- If parking would work within `max_changes`, there's an order, however low `max_splits` is. If that
+  order parks, no other that parks is shorter. That a staircase comes first is only tested.
 - The limits in the way are just those that "Calling it" describes. With no order, there's at least
   one, unless only `max_changes` rules out changing each setting once.
 - A limit is listed as binding, for a setting and a direction, just when one step that way would
-  break it. So each value that falls short of the request has one, unless it's at an end of the
-  acceptable values and the wanted one is beyond that end.
-- The list of broken limits names each one that a setup breaks, and no other. Here, in the
-  bindings and in the way, the names are those of the text.
+  break it. So each altered value has a limit that stops it from moving toward the wanted one,
+  unless the next step wouldn't be acceptable.
+
+For every setup, the list of broken limits names each one that it breaks, and no other. There, in
+the bindings and in the way, the names are those of the text.
 
 For every call, whatever bytes a description has:
 - It finishes, and doesn't panic. No arithmetic overflows, and no index is out of range.
@@ -217,10 +221,11 @@ For every call, whatever bytes a description has:
   it matches "Describing a unit" above rests on reading it, and on the tests.
 - They don't say that a well-formed description is accepted. They do say that once its lines are
   accepted, it's only refused if it allows no setup.
-- They let any request that isn't already allowed end in `out_of_effort`, and set no limit on a
-  call's time or memory.
+- They set no limit on a call's time or memory.
 - They assume the claims of Stet's standard library. They don't cover the C code on either side of
   a call, an invalid `priority` or pointer, or running out of memory.
+- They don't cover a request with a field that was never set, which may abort the process. So zero a
+  request before filling it in.
 
 ## What's only tested
 - That well-formed descriptions are accepted, on random ones that use the whole format. That others
