@@ -63,3 +63,81 @@ README.md or NOTES.md permits each of these, but each could hurt a user.
 6. **A caller that fills a request field by field, without zeroing it, may now abort.** With the
    bytes of `acceptable` left as 0xAB, the process aborted. With them left as 1, the request was
    refused.
+
+## 2027-01-07, at 242825a
+Two bugs: a plan that takes minutes, and a refusal. The code is the same as in the review above, so
+this one looked elsewhere. Setups are rate,energy,length, and the effort is the default.
+
+### What was tried
+All of it went through the C library, from callers that aren't committed.
+- Calibration tables, in which each row covers only its own band of rates, or its own cell of rate
+  and length. They had up to 4,050 limits. On the cells, the slowest plan took 8 s.
+- 4.8 million plans on full-sized units, looking only for searches that give up. Each unit was drawn
+  around a known setup, from floors, ceilings, ratios, and bands on a setting or on a product.
+- Failing each allocation of a compile and of three plans inside `laser_TRY`, with the plans on four
+  threads that share a unit. Also an invalid priority there, an empty description, and reading a
+  plan after its unit is freed. All behaved, and valgrind saw no error or leak.
+- A description that's cut short, doubled, piped in or in UTF-16, and comments in other styles.
+
+### Bug 1: an allowed request takes minutes on a table that gives each band of rates a power window
+This writes a unit with 1,000 bands of 2 kHz. In each, the power has to be within about 2% of 30 W.
+
+    awk -v n=1000 'BEGIN {
+      print "rate 1..2000000\nenergy 0..400000\nlength 190..20000"
+      for (i = 0; i < n; i++) {
+        band = "if rate > " 2000000 / n * i " and rate <= " 2000000 / n * (i + 1)
+        print "hot " i ": " band " then rate * energy <= 1000 * " 30600000 + i
+        print "cold " i ": " band " then rate * energy >= 1000 * " 29400000 + i
+      }
+    }' > FILE
+
+    ask FILE 100000,300000,250 2000000,15000,250 rate,energy,length
+
+**The right answer** is the wanted setup and a staircase of 151 changes, in a few seconds at most.
+With the line `rate sweeps` added, the same output takes 0.3 s. README.md speaks of tables of 2,000
+limits, and says that with 200 the slowest of a thousand plans took about 20 ms.
+
+**The program** gives that answer after 160 s, during which the control program's call is blocked.
+It takes 50 s with `n=500`, and 1.9 s with `n=100`, which is 200 limits. With those 200 and a window
+of 0.5%, it takes 9 s.
+
+### Bug 2: a unit with only bands, or a band and a ceiling, refuses an ordinary request
+    rate 1000..2000000
+    energy 0..400000
+    length 190..20000
+    a: rate * energy < 10_000_000_000 or rate * energy > 60_000_000_000
+    b: rate * energy < 60_000_000_000 or rate * energy > 300_000_000_000
+
+    ask FILE 50000,100000,250 400000,150000,250 rate,energy,length energy=100000..
+
+**The right answer** is 99999,100001,250. The two bands touch, so together they forbid 10 to 300 W,
+and that's what the program answers when they're written as one. README.md says that the default
+effort is enough for ceilings and bands, and this unit has nothing else.
+
+**The program** prints "the search gave up" after 0.4 s, and exits with 1. It also does with these
+two limits in their place, which have the same answer:
+
+    power: rate * energy <= 60_000_000_000
+    band: rate * energy > 60_000_000_000 or rate * energy < 10_000_000_000
+
+With the sides of that last `or` swapped, it answers at once. So this may be kin to the bug in the
+review above, but it needs no `if` and no product of all three settings.
+
+### For the owner to decide
+README.md or NOTES.md permits each of these, but each could hurt a user.
+1. **A description that's cut short may be accepted, with a weaker limit.** End sample.unit one
+   digit early in its resonance line, at `rate < 410 or rate > 43`. It compiles, and 420,40,250 is
+   then allowed. Nothing marks a description's end, not even a last line break.
+2. **A motor can't be turned down from a setup that's over a limit.** On motors.unit, from
+   1000,45,250 there's no order to 1000,10,250, or even to energy 0. The sweep's first steps are still
+   over the average power, though each is less so. On sample.unit it's one change.
+3. **A limit that's named `#1` is dropped without a word.** `#1: rate * energy <= 40000` is a comment.
+   The other way round, `// old: energy <= 20` is a limit that's kept. "Describing a unit" shows a
+   comment, but gives no rule for them.
+4. **Two plain limits can meet along a curve, and the search then gives up.** With the ranges of
+   bug 2, take `6 * length <= energy` and `rate * energy <= 3800000 * length`. Wanted
+   1000000,330000,9800 with priority rate,energy,length is refused, though 633333,120000,20000 is the
+   answer. About 1 in 70 drawn units that could have such ratios refused one of 30 requests.
+5. **A staircase of 601 changes is preferred to parking in 3.** With the ranges of bug 2, take
+   `rate * energy <= 30_150_000_000`, `if energy > 0 then rate * energy >= 29_850_000_000` and
+   `energy parks at 0`, and ask as in bug 1.
