@@ -145,6 +145,30 @@ no order of changes was found
 in the way: notch 1
 END
 
+# Crosses a table that gives each band of rates its own power window, in 3 s of processor time. The
+# arguments are the number of bands, the first band's floor and ceiling, and the changes to expect.
+cross_table() {
+  awk -v n="$1" -v floor="$2" -v ceiling="$3" 'BEGIN {
+    print "rate 1..2000000\nenergy 0..400000\nlength 190..20000"
+    for (i = 0; i < n; i++) {
+      band = sprintf("if rate > %d and rate <= %d", 2000000 / n * i, 2000000 / n * (i + 1))
+      printf "hot %d: %s then rate * energy <= %d000\n", i, band, ceiling + i
+      printf "cold %d: %s then rate * energy >= %d000\n", i, band, floor + i
+    }
+  }' >dist/table.unit
+
+  (
+    ulimit -t 3
+    dist/ask dist/table.unit 100000,300000,250 2000000,15000,250 rate,energy,length >dist/ask.txt
+  )
+  grep -qx "nearest: rate 2000000, energy 15000, length 250" dist/ask.txt
+  tail -n 1 dist/ask.txt | grep -qx "$4\. change .*: rate 2000000, energy 15000, length 250"
+}
+
+cross_table 1000 29400000 30600000 151
+grep -qx "1\. change rate: rate 102000, energy 300000, length 250" dist/ask.txt
+cross_table 100 29850000 30150000 601
+
 # A plan that couldn't be written isn't a success. This runs with standard output closed.
 status=0
 dist/ask hosts/c/sample.unit 1000,40,250 100,10,250 rate,energy,length >&- 2>dist/ask.txt || status=$?
