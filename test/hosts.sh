@@ -180,3 +180,6 @@ dist/check
 
 build growth
 dist/growth
+
+build tables
+dist/tables
