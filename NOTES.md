@@ -38,7 +38,8 @@ Both arise only when a wanted value is outside the acceptable values of the same
 - A change is a jump unless its setting sweeps, so only the setup after it is checked. It may skip
   over a band that a limit with `or` or `if` forbids.
 - A sweep is checked at each whole value after the one that it starts from, against the ranges too.
-  In a staircase, it stops just before the first forbidden one.
+  In a staircase, it stops just before the first forbidden one, while a jump goes to the furthest
+  allowed one.
 - Priorities are a ranking. One step of a setting outweighs any number of steps of those below it.
 - Unless the wanted setup is allowed, every value of the answer is acceptable, even one that's locked
   or that no limit touches. So nothing fits if a locked value isn't acceptable, or if a lowest is
@@ -73,8 +74,7 @@ Both arise only when a wanted value is outside the acceptable values of the same
 - With a floor on the product of any two settings and a ceiling on that of all three, the default
   effort is enough under every priority, unless the window closes to less than one step of a
   setting.
-- A staircase's searches have the same `max_splits`. If one reaches it, the plan isn't refused, but
-  may have no order, a longer one or one that parks.
+- `max_splits` only limits the search for the answer. The order doesn't depend on it.
 - A description that allows no setup is refused, unless the search gives up before it can tell.
 - A description is UTF-8, apart from its comments. It may have a byte order mark, and CR LF.
 - In rule 11, text is any byte but ASCII whitespace and those five breaks. They're known by their

@@ -172,7 +172,9 @@ int main(void) {
 With steps of 1 Hz and 1 nJ and five limits, a plan takes about 0.05 ms. With 200 limits it takes
 about 1 ms, and the slowest of a thousand took about 20 ms. With a few limits, a search that reaches
 the default effort takes from 0.3 to 2 s, and more limits make that longer in proportion. Parking
-checks 550 changes at most, which took about 1 s with 20,000 limits.
+checks 550 changes at most, which took about 1 s with 20,000 limits. A staircase takes no splits,
+and its time goes by its changes times the limits: with 2,000 limits, 151 changes take about 0.3 s,
+and 601 take about 1 s.
 
 ## What's proved
 The claims are in laser.stet. For every description that's accepted:
@@ -242,6 +244,7 @@ For every call, whatever bytes a description has:
   sum or product, and for a floor on the product of two settings with a ceiling on that of all
   three, each with or without an `if`. "Calling it" says where it may not be.
 - That memory stays in proportion to the description, on tables of 2,000 limits.
+- That a staircase of up to 600 changes takes under 3 s, on drawn tables of up to 2,000 limits.
 - That threads may share a unit.
 
 The tests compare the library with trying every setup of random units, whose ranges are narrow but

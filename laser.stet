@@ -264,7 +264,7 @@ export fn Unit.plan(self, current: Setup, request: Request, effort: Effort) -> P
   trip = Trip { start: current, end: setup, locks: request.locks }
 
   // Parking is a last resort, since it interrupts the customer's work.
-  order = orders.find(@envelope, trip, effort.max_changes, effort.max_splits)
+  order = orders.find(@envelope, trip, effort.max_changes)
     else parking.find(@envelope, trip, effort.max_changes)
 
   in_the_way = if order is none { obstacles.find(@envelope, trip) } else { [] }

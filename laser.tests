@@ -301,14 +301,15 @@ test "a locked setting isn't parked, even if it's already at its value" {
 
 const floor = "\nfloor: if energy > 0 then rate * energy >= 30_000"
 
-test "a staircase comes before parking, even if it's longer" {
-  expect route(motors_without("energy sweeps") + floor, setup(500, 80, 250))
+test "a staircase comes before parking, even if it's longer, and takes no splits" {
+  effort = each(Effort {}, Effort { max_splits: 0 })
+  expect route(motors_without("energy sweeps") + floor, setup(500, 80, 250), effort: effort)
     == "rate 750,40,250; energy 750,53,250; rate 567,53,250; energy 567,70,250; rate 500,70,250; "
       + "energy 500,80,250"
 }
 
-test "parking stands in for a staircase that's over the cap, or out of effort" {
-  effort = each(Effort { max_changes: 5 }, Effort { max_splits: 0 })
+test "parking stands in for a staircase that's over the cap" {
+  effort = Effort { max_changes: 5 }
   expect route(motors_without("energy sweeps") + floor, setup(500, 80, 250), effort: effort)
     == "park energy 1000,0,250; rate 500,0,250; energy 500,80,250"
 }

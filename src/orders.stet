@@ -5,10 +5,9 @@
 // Usually that's all the way. Between two limits that are close together, it makes a staircase.
 
 import ./envelopes { Envelope }
-import ./goals { Goal, Priority }
+import ./goals { Priority }
 import ./requests { Locks }
-import ./search
-import ./setups { Region, Setting, Setup }
+import ./setups { Setting, Setup }
 import ./sweeps { is_clear }
 
 // One setting to change, and the whole setup once that's done. If it parks, it takes the setting to
@@ -83,7 +82,7 @@ pub spec fn Trip.is_direct(
 }
 
 // Tries each way of taking turns, and returns the first that needs fewest changes.
-pub fn find(envelope: Envelope, trip: Trip, max_changes: Int, max_splits: u32) -> List<Change>? {
+pub fn find(envelope: Envelope, trip: Trip, max_changes: Int) -> List<Change>? {
   claim if result is some(changes) { trip.is_made_by(envelope, changes) }
   claim if result is some(changes) { changes.size <= max(max_changes, 0) }
 
@@ -94,7 +93,7 @@ pub fn find(envelope: Envelope, trip: Trip, max_changes: Int, max_splits: u32) -
 
   var best: List<Change>? = none, most = max_changes
   for turns in Priority.all {
-    if take_turns(envelope, trip, turns, most, max_splits) is some(changes) {
+    if take_turns(envelope, trip, turns, most) is some(changes) {
       most = changes.size - 1
       best = changes
     }
@@ -103,13 +102,7 @@ pub fn find(envelope: Envelope, trip: Trip, max_changes: Int, max_splits: u32) -
   best
 }
 
-fn take_turns(
-  envelope: Envelope,
-  trip: Trip,
-  turns: Priority,
-  max_changes: Int,
-  max_splits: u32,
-) -> List<Change>? {
+fn take_turns(envelope: Envelope, trip: Trip, turns: Priority, max_changes: Int) -> List<Change>? {
   claim if result is some(changes) { trip.is_made_by(envelope, changes) }
 
   spec fewest = trip.count_changed(trip.end)
@@ -131,7 +124,7 @@ fn take_turns(
 
     size_before = changes.size
     for setting in [turns.first, turns.second, turns.third] {
-      setup = advance(envelope, trip, setup, setting, max_splits) else continue
+      setup = advance(envelope, trip, setup, setting) else continue
       changes.push(Change { setting, setup })
     }
 
@@ -142,18 +135,12 @@ fn take_turns(
 }
 
 // Moves one setting as far toward the trip's end as it may go, or returns none if it can't move.
-fn advance(
-  envelope: Envelope,
-  trip: Trip,
-  from: Setup,
-  setting: Setting,
-  max_splits: u32,
-) -> Setup? {
+fn advance(envelope: Envelope, trip: Trip, from: Setup, setting: Setting) -> Setup? {
   claim if result is some(setup) and trip.respects_locks(from) {
     trip.permits(envelope, from, Change { setting, setup })
   }
 
-  // If it may go all the way, it does, however little effort there is.
+  // If it may go all the way, it does.
   spec furthest = from.changed(setting, trip.end.get(setting))
   claim if furthest != from and is_clear(envelope, from, setting, trip.end.get(setting)) {
     result == furthest
@@ -171,8 +158,6 @@ fn advance(
     return if is_locked or next == from { none } else { next }
   }
 
-  line = Region.between(if is_locked { to } else { from }, to)
-  goal = Goal { wanted: to, priority: :rate_energy_length }
-  outcome = search.nearest(envelope.limits, try line.overlap(envelope.ranges), goal, max_splits)
-  if outcome is :found(next) and next != from { next } else { none }
+  next = try sweeps.last_allowed(envelope, from, setting, to.get(setting))
+  if is_locked and next != to { none } else { next }
 }

@@ -17,7 +17,7 @@ fn stops(
 ) -> List<Steps>? {
   envelope = descriptions.compile("rate 1..2000\nenergy 0..400\nlength 1..9000\n{limits}")
   trip = Trip { start: setup(start), end: setup(end), locks }
-  changes = try find(envelope, trip, max_changes, 1000)
+  changes = try find(envelope, trip, max_changes)
   changes.map(change => (change.setup.rate, change.setup.energy, change.setup.length))
 }
 
@@ -71,14 +71,14 @@ test "a sweep's first value doesn't have to be allowed, but the next one does" {
   expect stops(band, (each(-1, i32.min_value()), 1, 1), (5, 1, 1)) is none
 }
 
-test "a staircase of sweeps takes no search, and a locked one never stops on the way" {
+test "sweeps make a staircase too, and a locked one never stops on the way" {
   envelope = descriptions.compile(
     "rate 1..2000\nenergy 0..400\nlength 1..9\nrate sweeps\nenergy sweeps\n{window}"
   )
 
   trip = Trip { start: setup((400, 10, 1)), end: setup((100, 40, 1)), locks: Locks {} }
-  expect find(envelope, trip, 100, 0)?.size == 4
-  expect find(envelope, Trip { ..trip, locks: Locks { rate: true } }, 100, 0) is none
+  expect find(envelope, trip, 100)?.size == 4
+  expect find(envelope, Trip { ..trip, locks: Locks { rate: true } }, 100) is none
 }
 
 test "there's no order if it would take a detour" {
@@ -93,11 +93,11 @@ test "from a forbidden setup, the first change has to reach an allowed one" {
   expect stops(power, (0, 0, 0), (5, 5, 50)) is none
 }
 
-test "a direct order takes no search, and no more changes than there are settings to change" {
+test "a direct order takes no more changes than there are settings to change" {
   envelope = descriptions.compile("rate 1..2000000000\nenergy 0..400\nlength 1..9000\n{power}")
   trip = Trip { start: setup((1, 400, 800)), end: setup((2_000_000_000, 0, 1)), locks: Locks {} }
-  expect find(envelope, trip, 3, 0)?.size == 3
-  expect find(envelope, trip, 2, 0) is none
+  expect find(envelope, trip, 3)?.size == 3
+  expect find(envelope, trip, 2) is none
 }
 
 // Lists the allowed setups that one change of a setting may lead to, with the furthest first.
@@ -163,7 +163,7 @@ test "in a drawn unit, an order is found just when taking turns works" (seed: u3
   for _ in 0..30 {
     var trip = random_trip(edit rng, sample.allowed)
     if rng.below(3) == 0 { trip.start = sample.random_setup(edit rng) }
-    expect find(envelope, trip, 1000, 1000)?.size == fewest_by_turns(allowed, trip)
+    expect find(envelope, trip, 1000)?.size == fewest_by_turns(allowed, trip)
   }
 }
 
@@ -215,10 +215,10 @@ test "a drawn window is crossed whenever any order crosses it, and in as few cha
   for _ in 0..5 {
     trip = random_trip(edit rng, unit.allowed)
     fewest = fewest_of_any_order(allowed, trip)
-    expect find(envelope, trip, 1000, 1000)?.size == fewest
+    expect find(envelope, trip, 1000)?.size == fewest
     if fewest is some(count) and count > 3 {
-      expect find(envelope, trip, count, 1000)?.size == count
-      expect find(envelope, trip, count - 1, 1000) is none
+      expect find(envelope, trip, count)?.size == count
+      expect find(envelope, trip, count - 1) is none
     }
   }
 }

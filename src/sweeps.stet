@@ -1,12 +1,13 @@
-// Finds the first forbidden setup on a setting's way from one value to another.
+// Finds the first forbidden setup, or the last allowed one, on a setting's way from one value to
+// another.
 //
-// A formula is a straight line along each setting, so a division says where it stops being met. The
-// work doesn't depend on how many values are crossed.
+// A formula is a straight line along each setting, so a division says where it starts or stops
+// being met. The work doesn't depend on how many values are crossed.
 
 import ./envelopes { Envelope }
 import ./formulas { Formula }
-import ./limits { Limit }
-import ./setups { Setting, Setup }
+import ./limits { Limit, satisfies_all }
+import ./setups { Region, Setting, Setup }
 
 // Says whether a setting has this value on its way to another, or when it gets there. The value
 // that it starts from doesn't count.
@@ -62,6 +63,32 @@ pub fn first_forbidden(envelope: Envelope, from: Setup, setting: Setting, to: i3
   }
 
   from.changed(setting, stop)
+}
+
+// Returns the furthest allowed setup that a setting can jump to, toward a value and not past it.
+pub fn last_allowed(envelope: Envelope, from: Setup, setting: Setting, to: i32) -> Setup? {
+  spec before = from.get(setting)
+  claim if result is some(setup) {
+    stop = setup.get(setting)
+    setup == from.changed(setting, stop)
+      and (before < stop <= to or to <= stop < before)
+      and envelope.allows(setup)
+  }
+
+  claim every steps: i32 {
+    if (before < steps <= to or to <= steps < before)
+        and envelope.allows(from.changed(setting, steps)) {
+      result is some(setup)
+        and (steps <= setup.get(setting) <= to or to <= setup.get(setting) <= steps)
+    }
+  }
+
+  line = try Region.between(from, from.changed(setting, to)).overlap(envelope.ranges)
+  span = line.get(setting)
+  (first, last) = (span.nearest_to(to), span.nearest_to(from.get(setting)))
+  way_back = Sweep { start: from.changed(setting, first), setting, last }
+  stop = try way_back.first_allowed(envelope.limits)
+  if stop == from.get(setting) { none } else { from.changed(setting, stop) }
 }
 
 // The values that one setting has in turn, from that in `start` to `last`, including both. A jump
@@ -148,5 +175,93 @@ fn Sweep.first_unmet(self, formula: Formula) -> i32? {
   if rise <= 0 { return none }
 
   distance = room / rise + 1
+  if distance > (@last - Int(first)) * @step() { none } else { i32(first + distance * @step()) }
+}
+
+// Returns the first value at which all the limits are satisfied.
+fn Sweep.first_allowed(self, limits: [Limit]) -> i32? {
+  claim if result is some(stop) { @has(stop) and satisfies_all(limits, @at(stop)) }
+  claim every steps: i32 {
+    if @has_before(steps, result) { not satisfies_all(limits, @at(steps)) }
+  }
+
+  // This takes one pass. A limit forbids one run of values at most, and the runs come in order.
+  var reached = @start.get(@setting)
+  while not limits.all(limit => limit.holds(@at(reached))) {
+    decreases max(@last - reached, reached - @last)
+    invariant @has(reached)
+    invariant every steps: i32 {
+      if @has_before(steps, reached) { not satisfies_all(limits, @at(steps)) }
+    }
+
+    spec before = reached
+    runs = @forbidden_runs(limits)
+    for index, run in runs {
+      invariant before <= reached <= @last or @last <= reached <= before
+      invariant reached != before
+        or every one in runs[..index] { one.limit.is_satisfied(@at(before)) }
+      invariant every steps: i32 {
+        if @has_before(steps, reached) { not satisfies_all(limits, @at(steps)) }
+      }
+
+      reached = try Sweep { ..self, start: @at(reached) }.first_satisfied(run.limit)
+    }
+  }
+
+  reached
+}
+
+// The values that one limit forbids, which begin this many steps into a sweep.
+data Run { distance: Int, limit: read Limit }
+
+fn Sweep.forbidden_runs(self, limits: [Limit]) -> List<Run> {
+  claim every run in result { limits.has(run.limit) }
+  claim every limit in limits {
+    every steps: i32 {
+      if @has(steps) and not limit.is_satisfied(@at(steps)) {
+        any run in result { run.limit == limit }
+      }
+    }
+  }
+
+  var runs = List<Run>()
+  for limit in limits {
+    first = @first_broken(limit) else continue
+    runs.push(Run { distance: (Int(first) - @start.get(@setting)).abs(), limit })
+  }
+
+  runs.sort_by_int(run => run.distance)
+  runs
+}
+
+// Returns the first value at which the limit is satisfied.
+fn Sweep.first_satisfied(self, limit: Limit) -> i32? {
+  claim if result is some(stop) { @has(stop) and limit.is_satisfied(@at(stop)) }
+  claim every steps: i32 {
+    if @has_before(steps, result) { not limit.is_satisfied(@at(steps)) }
+  }
+
+  var stop: i32? = none
+  for formula in limit.alternatives {
+    stop = Sweep { ..self, last: stop else @last }.first_met(formula) else stop
+  }
+
+  stop
+}
+
+// Returns the first value at which the formula is met.
+fn Sweep.first_met(self, formula: Formula) -> i32? {
+  claim if result is some(stop) { @has(stop) and formula.is_met(@at(stop)) }
+  claim every steps: i32 {
+    if @has_before(steps, result) { not formula.is_met(@at(steps)) }
+  }
+
+  (first, excess) = (@start.get(@setting), formula.value(@start))
+  if excess <= 0 { return first }
+
+  fall = -formula.slope(@start, @setting) * @step()
+  if fall <= 0 { return none }
+
+  distance = (excess - 1) / fall + 1
   if distance > (@last - Int(first)) * @step() { none } else { i32(first + distance * @step()) }
 }

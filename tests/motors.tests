@@ -144,7 +144,7 @@ fn Model.check(self, plan: Plan, effort: Effort) {
     ways().filter_map(turns => @changes_by_turns(turns)).filter(n => n <= effort.max_changes).min()
   by_parking = if @fewest_by_parking() is some(n) and n <= effort.max_changes { n } else { none }
   changes = plan.order else {
-    expect by_parking is none and (by_turns is none or effort.max_splits == 0)
+    expect by_parking is none and by_turns is none
     expect plan.in_the_way == @in_the_way()
     return
   }
@@ -153,8 +153,8 @@ fn Model.check(self, plan: Plan, effort: Effort) {
   expect plan.in_the_way.is_empty() and changes.size <= effort.max_changes
   if changes.any(change => change.parks) {
     expect changes.size == by_parking and @first_stops() is not none
-    expect by_turns is none or effort.max_splits == 0
-  } else if effort.max_splits > 0 {
+    expect by_turns is none
+  } else {
     expect changes.size == by_turns
   }
 }
