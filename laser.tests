@@ -199,6 +199,55 @@ test "nothing fits the heat unit if a longer pulse is locked" {
   expect ask_heat_unit(wanted, :length_rate_energy, Locks { length: true }) fails :nothing_fits
 }
 
+// Asks for a setup that isn't allowed, on a unit with steps of 1 Hz, 1 nJ and 1 fs.
+fn ask_fine_unit(limits: Str, current: Setup, request: Request) -> Plan {
+  unit = Unit.compile("rate 1000..2000000\nenergy 0..400000\nlength 190..20000\n{limits}")
+  unit.plan(current, request, Effort {})
+}
+
+test "the heat unit gives its longest pulse when the ceiling is one of two alternatives" {
+  heat = each(
+    "if rate * energy * length > 400_000_000_000_000 then rate * energy <= 20_000_000_000",
+    "rate * energy * length <= 400_000_000_000_000 or rate * energy <= 20_000_000_000",
+    "rate * energy <= 20_000_000_000 or rate * energy * length <= 400_000_000_000_000",
+    "if rate * energy * length > 400_000_000_000_000 then rate * length <= 1_000_000_000",
+    "if rate * energy * length > 400_000_000_000_000 then 20 * energy <= length",
+  )
+
+  limits = "floor: rate * energy >= 38_000_000_000\nheat: {heat}"
+  request = Request { wanted: setup(200_000, 200_000, 20_000), priority: :length_rate_energy }
+  plan = ask_fine_unit(limits, setup(200_000, 200_000, 250), request)
+  expect plan.setup == setup(200_000, 190_005, 10_526)
+  expect plan.bindings == heat_stops([:rate, :energy, :length])
+  expect changed_settings(plan) == some([:energy, :length])
+}
+
+// Forbids the values of `rate * energy` from `low` to `high`, in watts, with either side first.
+fn band(low: Int, high: Int) -> Text {
+  below = "rate * energy < {low}_000_000_000"
+  above = "rate * energy > {high}_000_000_000"
+  each("{below} or {above}", "{above} or {below}")
+}
+
+test "a band that touches another, or a ceiling, is passed as if they were one" {
+  (limits, name) = if each(false, true) {
+    ("a: {band(10, 60)}\nb: {band(60, 300)}", "a")
+  } else {
+    ("power: rate * energy <= 60_000_000_000\nband: {band(10, 60)}", "band")
+  }
+
+  request = Request {
+    wanted: setup(400_000, 150_000, 250),
+    priority: :rate_energy_length,
+    acceptable: Acceptable { energy: at_least(100_000) },
+  }
+
+  plan = ask_fine_unit(limits, setup(50_000, 100_000, 250), request)
+  expect plan.setup == setup(99_999, 100_001, 250)
+  expect stops(plan) == ["rate up: {name}", "energy up: {name}"]
+  expect plan.order?.size == 2
+}
+
 const motors = """
   rate 1..2000
   energy 0..400
