@@ -71,9 +71,10 @@ Both arise only when a wanted value is outside the acceptable values of the same
   no part.
 - An empty order means that the laser is already there. An order that would have more than
   `max_changes` changes, 1,000 by default, counts as not found.
-- With a floor on the product of any two settings and a ceiling on that of all three, the default
-  effort is enough under every priority, unless the window closes to less than one step of a
-  setting.
+- The default effort is enough for ceilings, for bands even if they touch, and for a floor on the
+  product of any two settings with a ceiling on that of all three, even one that has an `if` or an
+  `or`. That holds under every priority, with or without acceptable values, and in any order of a
+  limit's comparisons, unless a window closes to less than one step of a setting.
 - `max_splits` only limits the search for the answer. The order doesn't depend on it.
 - A description that allows no setup is refused, unless the search gives up before it can tell.
 - A description is UTF-8, apart from its comments. It may have a byte order mark, and CR LF.

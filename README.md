@@ -163,7 +163,12 @@ int main(void) {
     wide window may do that, when the setting that matters most goes as far as it can.
   - Where limits meet along a curve, other than a floor and a ceiling on the same sum or product, or
     a floor on the product of two settings and a ceiling on that of all three. One more term may be
-    enough, as with a floor on `rate * energy + 1000 * length` and a ceiling on all three.
+    enough, as with a floor on `rate * energy + 1000 * length` and a ceiling on all three. Each side
+    of a band counts as a floor or a ceiling. In a limit with over 16 comparisons, those that link
+    settings may not be told apart.
+- **`max_splits` is for each search.** If a limit has more than one comparison that links settings,
+  as a band on `rate * energy` does, two shorter searches come before the full one. They have a
+  hundredth and a quarter of the splits, and the second takes that limit case by case.
 - `laser_Unit_broken_limits` names the limits that any setup breaks, such as a refused request.
 - Text that the library returns has a size, and no zero byte after it. Threads may share a unit.
   A `priority` that isn't one of the six aborts the process, as does running out of memory, unless
@@ -240,9 +245,10 @@ For every call, whatever bytes a description has:
 - That staircases are found, with as few changes as taking turns can give. Between a floor and a
   ceiling on two settings, that's also compared with trying every order that takes no detour. With
   other limits, a staircase may be missed, or a shorter one may exist.
-- That the default effort is enough for ceilings and bands, for a floor and a ceiling on the same
-  sum or product, and for a floor on the product of two settings with a ceiling on that of all
-  three, each with or without an `if`. "Calling it" says where it may not be.
+- That the default effort is enough for ceilings and bands, even ones that touch, for a floor and a
+  ceiling on the same sum or product, and for a floor on the product of two settings with a ceiling
+  on that of all three. Each may have an `if` or an `or`, with its comparisons in any order.
+  "Calling it" says where it may not be.
 - That memory stays in proportion to the description, on tables of 2,000 limits.
 - That a staircase of up to 600 changes takes under 3 s, on drawn tables of up to 2,000 limits.
 - That threads may share a unit.

@@ -19,7 +19,8 @@ pub type Unit { envelope: Envelope }
 
 // How much work one plan may take.
 pub data Effort {
-  // How many times a search may split a region of setups in two.
+  // How many times a search may split a region of setups in two. Some units get two shorter
+  // searches first, as README.md says.
   max_splits: u32 = 250_000,
   // How many changes an order may have.
   max_changes: u32 = 1000,

@@ -21,26 +21,73 @@ pub fn split(
   proved require region.has(nearest) and is_open(broken, region)
   proved require not broken.is_empty() and every limit in broken { not limit.is_satisfied(nearest) }
 
-  claim region.contains(result.0) and region.contains(result.1)
-  claim every setup: Setup {
-    region.has(setup) == (result.0.has(setup) or result.1.has(setup))
-  }
+  claim divides(result, region)
 
   for setting in [priority.first, priority.second, priority.third] {
-    edge = find_edge(region, setting, nearest.get(setting), broken) else continue
+    edge =
+      find_edge(region, setting, nearest.get(setting), slab => rule_out(broken, slab)) else continue
     return region.cut(setting, edge)
   }
 
-  // Otherwise follow one alternative of a limit, to its edge if it has one, or else halfway.
+  // Otherwise follow one alternative of a limit.
   limit = limit_to_follow(broken, depth)
   formula = limit.alternatives.first_where(one => not one.is_positive_in(region))
     else panic("a region that's ruled out isn't split")
 
+  cut_at_edge(region, nearest, formula)
+}
+
+// Splits a region as `split` does, but halfway, unless a broken limit has a threshold of one
+// setting. Going from the edge of one alternative to that of another can take a split for each
+// step.
+pub fn halve(region: Region, nearest: Setup, broken: [Limit], depth: Size) -> (Region, Region) {
+  proved require region.has(nearest) and is_open(broken, region)
+  proved require not broken.is_empty() and every limit in broken { not limit.is_satisfied(nearest) }
+
+  claim divides(result, region)
+
+  open = limit_to_follow(broken, depth).open_alternatives(region)
+  if open.first_where(one => not one.links_settings()) is some(threshold) {
+    return cut_at_edge(region, nearest, threshold)
+  }
+
+  setting = setting_to_cut(region, nearest, open[depth % open.size])
+  Span { low, high } = region.get(setting)
+  region.cut(setting, middle(low, high))
+}
+
+// Cuts beside the nearest value of the setting that matters most, of those that have more than one.
+pub fn peel(region: Region, nearest: Setup, priority: Priority) -> (Region, Region)? {
+  proved require region.has(nearest)
+
+  claim if result is some(parts) { divides(parts, region) }
+
+  for setting in [priority.first, priority.second, priority.third] {
+    Span { low, high } = region.get(setting)
+    if low < high {
+      return region.cut(setting, min(nearest.get(setting), high - 1))
+    }
+  }
+
+  none
+}
+
+pub spec fn divides(parts: (Region, Region), region: Region) -> Bool {
+  region.contains(parts.0) and region.contains(parts.1) and every setup: Setup {
+    region.has(setup) == (parts.0.has(setup) or parts.1.has(setup))
+  }
+}
+
+// Cuts at a formula's edge if it has one, or else halfway.
+fn cut_at_edge(region: Region, nearest: Setup, formula: Formula) -> (Region, Region) {
+  proved require region.has(nearest) and formula.is_met_in(region) and not formula.is_met(nearest)
+
+  claim divides(result, region)
+
   setting = setting_to_cut(region, nearest, formula)
   Span { low, high } = region.get(setting)
-  alone = Limit { name: "", alternatives: [formula] }
-  steps = find_edge(region, setting, nearest.get(setting), [alone]) else middle(low, high)
-  region.cut(setting, steps)
+  edge = find_edge(region, setting, nearest.get(setting), slab => formula.is_positive_in(slab))
+  region.cut(setting, edge else middle(low, high))
 }
 
 // Cuts off the end of a region that has this setup, if the limits rule that end out. Returns none
@@ -59,7 +106,8 @@ pub fn trim(region: Region, nearest: Setup, limits: [Limit]) -> Region? {
   if rule_out(limits, region) { return none }
 
   for setting in Setting.all {
-    edge = find_edge(region, setting, nearest.get(setting), limits) else continue
+    edge =
+      find_edge(region, setting, nearest.get(setting), slab => rule_out(limits, slab)) else continue
     (lower, upper) = region.cut(setting, edge)
     if rule_out(limits, lower) { return upper }
     if rule_out(limits, upper) { return lower }
@@ -68,27 +116,32 @@ pub fn trim(region: Region, nearest: Setup, limits: [Limit]) -> Region? {
   region
 }
 
-// If the limits rule out one value of a setting all across the region, this finds an end of the run
-// of such values. It returns the lower of the two values that meet there.
-fn find_edge(region: Region, setting: Setting, steps: i32, limits: [Limit]) -> i32? {
+// If one value of a setting is ruled out all across the region, this finds an end of the run of
+// such values. It returns the lower of the two values that meet there.
+pub fn find_edge(
+  region: Region,
+  setting: Setting,
+  steps: i32,
+  is_ruled_out: fn(Region) -> Bool,
+) -> i32? {
   proved require region.get(setting).has(steps)
 
   claim if result is some(edge) { region.get(setting).low <= edge < region.get(setting).high }
 
-  if not rule_out(limits, region.slab(setting, steps, steps)) { return none }
+  if not is_ruled_out(region.slab(setting, steps, steps)) { return none }
 
   // There's no such end if one limit rules out all that's below, and another all that's above.
   Span { low, high } = region.get(setting)
   var inside = steps
   var outside =
-    try [low, high].first_where(end => not rule_out(limits, region.slab(setting, steps, end)))
+    try [low, high].first_where(end => not is_ruled_out(region.slab(setting, steps, end)))
 
   while gap(inside, outside) > 1 {
     decreases gap(inside, outside)
     invariant inside != outside and low <= inside <= high and low <= outside <= high
 
     next = middle(inside, outside)
-    if rule_out(limits, region.slab(setting, steps, next)) { inside = next } else { outside = next }
+    if is_ruled_out(region.slab(setting, steps, next)) { inside = next } else { outside = next }
   }
 
   min(inside, outside)
@@ -99,13 +152,21 @@ fn gap(a: i32, b: i32) -> Int { Int(max(a, b)) - min(a, b) }
 fn middle(a: i32, b: i32) -> i32 { i32((Int(a) + b).floor_div(2)) }
 
 // A limit that links no settings goes first, as a few splits settle it. The others take turns,
-// since any of them may be what rules a region out. The turns jump about, or else a table's rows
-// would be cut off one at a time.
+// since any of them may be what rules a region out.
 fn limit_to_follow(broken: [Limit], depth: Size) -> read Limit {
   proved require not broken.is_empty()
 
   broken.first_where(limit => not limit.alternatives.any(formula => formula.links_settings()))
-    else broken[Int(i128(depth + 1) * large_prime % broken.size)]
+    else take_turn(broken, depth)
+}
+
+// The turns jump about, or else a table's rows would be cut off one at a time.
+pub fn take_turn(limits: [Limit], turn: Size) -> read Limit {
+  proved require not limits.is_empty()
+
+  claim limits.has(result)
+
+  limits[Int(i128(turn + 1) * large_prime % limits.size)]
 }
 
 // Chooses the setting that has most effect on a formula that the nearest setup doesn't meet.

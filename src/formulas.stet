@@ -78,6 +78,11 @@ pub fn Formula.links_settings(self) -> Bool {
   has_several_settings(term => factors[term] != 0)
 }
 
+// Says whether two formulas differ only in their constants.
+pub fn Formula.has_terms_of(self, other: Formula) -> Bool {
+  Formula { ..self, constant: other.constant } == other
+}
+
 // Says whether the chosen terms have more than one setting among them.
 pub fn has_several_settings(is_chosen: fn(Term) -> Bool) -> Bool {
   var setting_bits = 0

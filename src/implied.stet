@@ -9,7 +9,7 @@
 
 import ./formulas { Formula, has_several_settings, weighted_sum }
 import ./limits { Limit, satisfies_all }
-import ./setups { Setting, Setup }
+import ./setups { Region, Setting, Setup }
 
 // Chooses one of the limits that a setup breaks. Among a table's rows, the one that's broken by
 // most is the tightest. But unlike limits can't be compared, so at every other depth they take
@@ -59,6 +59,18 @@ pub fn find(first: Limit, limits: [Limit]) -> Sums {
   }
 
   Sums { plain, multiplied }
+}
+
+// Returns true if a sum of the two formulas shows that no setup in the region meets both.
+pub fn clash(f: Formula, g: Formula, region: Region) -> Bool {
+  claim every setup: Setup {
+    if result and region.has(setup) and setup.has_no_negatives() {
+      not (f.is_met(setup) and g.is_met(setup))
+    }
+  }
+
+  useful_sums(f, g).any(sum => sum.is_positive_in(region))
+    or multiplied_sums(f, g).any(sum => sum.is_positive_in(region))
 }
 
 // Takes just one alternative, since two long limits have too many pairs. The last comes after

@@ -34,6 +34,23 @@ pub fn Limit.rules_out(self, region: Region) -> Bool {
   @alternatives.all(formula => formula.is_positive_in(region))
 }
 
+// Lists the alternatives that some setup in the region meets.
+pub fn Limit.open_alternatives(self, region: Region) -> List<Formula> {
+  @alternatives.filter(formula => not formula.is_positive_in(region))
+}
+
+// Returns true if one alternative is met at every corner of the region, and so all through it.
+pub fn Limit.holds_throughout(self, region: Region) -> Bool {
+  @alternatives.any(formula => region.corners().all(corner => formula.value(corner) <= 0))
+}
+
+// Returns the same limit with the smallest factors.
+pub fn Limit.reduced(self) -> Limit {
+  claim every setup: Setup { result.is_satisfied(setup) == @is_satisfied(setup) }
+
+  Limit { ..self, alternatives: @alternatives.map(formula => formula.reduced()) }
+}
+
 // No limit rules out the whole region.
 pub spec fn is_open(limits: [Limit], region: Region) -> Bool {
   every limit in limits { limit.is_satisfied_in(region) }

@@ -6,8 +6,10 @@
 //
 // Where two limits together rule out one end of a region, the region is ranked by what's left. It's
 // still cut as if it were whole, so this can only save splits. Cutting just what's left would cost
-// some requests more of them, and so turn their answers into refusals.
+// some requests more of them, and so turn their answers into refusals. cases.stet cuts in another
+// way, and so it has a search of its own.
 
+import ./cases
 import ./cuts
 import ./envelopes { Ranges }
 import ./goals { Goal, Rank }
@@ -25,8 +27,43 @@ pub spec fn fits(limits: [Limit], region: Region, setup: Setup) -> Bool {
   region.has(setup) and satisfies_all(limits, setup)
 }
 
-// Gives up if it would have to split more than `max_splits` regions.
+// Searches up to three times, and none of them splits more than `max_splits` regions.
 pub fn nearest(limits: [Limit], region: Ranges, goal: Goal, max_splits: u32) -> Outcome {
+  claim if result is :found(best) { fits(limits, region, best) }
+  claim if fits(limits, region, goal.wanted) { result == :found(goal.wanted) }
+  claim every setup: Setup {
+    if fits(limits, region, setup) {
+      result is not :nothing_fits and if result is :found(best) { not goal.prefers(setup, best) }
+    }
+  }
+
+  // Going by cases never costs a request its answer, or changes it.
+  claim if branch(limits, region, goal, max_splits) returns plain {
+    if plain is :found(_) { result == plain }
+  }
+
+  // Going by cases answers far more requests on such a unit, but its splits are slower, and for
+  // some requests it needs more of them. So it comes between a short search and the full one.
+  if cases.are_needed(limits) {
+    quick = branch(limits, region, goal, max_splits / 100)
+    if quick is not :gave_up { return quick }
+
+    reduced = limits.map(limit => limit.reduced())
+    by_cases = branch(reduced, region, goal, max_splits / 4, goes_by_cases: true)
+    if by_cases is not :gave_up { return by_cases }
+  }
+
+  branch(limits, region, goal, max_splits)
+}
+
+// Searches once, and gives up if it would have to split more than `max_splits` regions.
+fn branch(
+  limits: [Limit],
+  region: Ranges,
+  goal: Goal,
+  max_splits: u32,
+  goes_by_cases: Bool = false,
+) -> Outcome {
   claim if result is :found(best) { fits(limits, region, best) }
   claim if fits(limits, region, goal.wanted) { result == :found(goal.wanted) }
   claim every setup: Setup {
@@ -61,6 +98,21 @@ pub fn nearest(limits: [Limit], region: Ranges, goal: Goal, max_splits: u32) -> 
     if splits >= max_splits { return :gave_up }
 
     splits += 1
+
+    if goes_by_cases {
+      parts = cases.split(limits, candidate.region, setup, broken, goal.priority, candidate.depth)
+      for index, part in parts {
+        invariant every other: Setup {
+          if fits(limits, region, other) {
+            covers(queue.items(), other) or any later in parts[index..] { later.has(other) }
+          }
+        }
+
+        offer(edit queue, limits, goal, part, part, candidate.depth + 1)
+      }
+
+      continue
+    }
 
     // Two limits together may rule out what neither does alone.
     sums = implied.find(implied.limit_to_pair(broken, setup, candidate.depth), limits)

@@ -1,0 +1,132 @@
+// Splits a region by taking a limit's alternatives one at a time.
+//
+// implied.find only adds one alternative of each limit. That's not enough for `a or b` if both link
+// settings, as those of a band on `rate * energy` do, since either may be what meets another limit
+// along a curve. Here each is assumed in turn, and a region is ruled out if all of them lead
+// nowhere.
+
+import ./cuts
+import ./formulas { Formula }
+import ./goals { Priority }
+import ./implied
+import ./limits { Limit, is_open, satisfies_all }
+import ./setups { Region, Setup }
+
+// Each case reads all the limits, so a longer limit waits until cuts have left it this few.
+const max_cases = 16
+
+// Says whether some limit has more than one alternative that links settings.
+pub fn are_needed(limits: [Limit]) -> Bool {
+  limits.any(limit => limit.alternatives.count(formula => formula.links_settings()) > 1)
+}
+
+// Returns the parts that are left of a region whose nearest setup breaks some of the limits.
+// `depth` counts the splits that made it.
+pub fn split(
+  limits: [Limit],
+  region: Region,
+  nearest: Setup,
+  broken: [Limit],
+  priority: Priority,
+  depth: Size,
+) -> List<Region> {
+  proved require region.has(nearest) and is_open(broken, region)
+  proved require not broken.is_empty() and every limit in broken { not limit.is_satisfied(nearest) }
+  proved require every limit in broken { limits.has(limit) }
+
+  claim every part in result { region.contains(part) }
+  claim every setup: Setup {
+    if region.has(setup) and setup.has_no_negatives() and satisfies_all(limits, setup) {
+      any part in result { part.has(setup) }
+    }
+  }
+
+  // A limit that the nearest setup satisfies may still be the link between two others.
+  undecided = limits.filter(limit => not (limit.holds(nearest) and limit.holds_throughout(region)))
+  chosen = cuts.take_turn(if depth % 2 == 0 { broken } else { undecided[..] }, depth / 2)
+  if rule_out(chosen, undecided, region) { return [] }
+
+  // At every third depth, the nearest value of the setting that matters most is tried by itself.
+  if depth % 3 == 2 and cuts.peel(region, nearest, priority) is some((lower, upper)) {
+    return [lower, upper]
+  }
+
+  for setting in [priority.first, priority.second, priority.third] {
+    edge = cuts.find_edge(
+      region,
+      setting,
+      nearest.get(setting),
+      slab => rule_out(chosen, undecided, slab),
+    ) else continue
+    (lower, upper) = region.cut(setting, edge)
+    return [lower, upper].filter(part => not rule_out(chosen, undecided, part))
+  }
+
+  (lower, upper) = cuts.halve(region, nearest, broken, depth)
+  [lower, upper]
+}
+
+// Returns true if the limits rule out the region, whichever alternative of the chosen one is met.
+fn rule_out(chosen: Limit, limits: [Limit], region: Region) -> Bool {
+  claim every setup: Setup {
+    if result and region.has(setup) and setup.has_no_negatives() {
+      not (chosen.is_satisfied(setup) and satisfies_all(limits, setup))
+    }
+  }
+
+  open = chosen.open_alternatives(region)
+  open.size <= max_cases and open.all(formula => leads_nowhere(formula, limits, region))
+}
+
+// Returns true if it can tell that no setup in the region meets the formula and satisfies the
+// limits.
+fn leads_nowhere(assumed: Formula, limits: [Limit], region: Region) -> Bool {
+  claim every setup: Setup {
+    if result and region.has(setup) and setup.has_no_negatives() {
+      not (assumed.is_met(setup) and satisfies_all(limits, setup))
+    }
+  }
+
+  // If the bound leaves a band only its far side, that becomes the bound. So bands that touch are
+  // passed as one.
+  var bound = assumed
+  for Turn { limit, .. } in nearest_first(limits, assumed) {
+    invariant every setup: Setup {
+      if region.has(setup)
+          and setup.has_no_negatives()
+          and assumed.is_met(setup)
+          and satisfies_all(limits, setup) {
+        bound.is_met(setup)
+      }
+    }
+
+    left = limit.open_alternatives(region).filter(one => not implied.clash(bound, one, region))
+    loosest = left.min_by(one => one.constant) else return true
+    if loosest.constant > bound.constant and left.all(one => one.has_terms_of(bound)) {
+      bound = loosest
+    }
+  }
+
+  false
+}
+
+// `constant` is that of the limit's loosest alternative with a bound's terms.
+data Turn { constant: Int, limit: read Limit }
+
+// Lists the limits in the order that a bound meets them as it tightens. Those that can't tighten it
+// come last.
+fn nearest_first(limits: [Limit], bound: Formula) -> List<Turn> {
+  claim every turn in result { limits.has(turn.limit) }
+
+  var turns = List<Turn>()
+  for limit in limits {
+    alike = limit.alternatives.filter(one => one.has_terms_of(bound))
+    turns.push(Turn {
+      constant: alike.map(one => Int(one.constant)).min() else Int.max_value(),
+      limit,
+    })
+  }
+
+  turns.sort_by_int(turn => turn.constant)
+  turns
+}
