@@ -515,3 +515,26 @@ test "any other request is made acceptable, and an acceptable end isn't a bindin
   plan = ask_within(setup(420, 40, 250), rate: at_least(500), length: at_most(200))
   expect plan.setup == setup(500, 40, 200) and plan.bindings.is_empty()
 }
+
+// Asks for a setup that the rate and the energy can only reach while the length waits.
+fn route_that_waits(unit: Str, max_changes: u32, locks: Locks = Locks {}) -> Text {
+  route(unit, setup(1900, 20, 250), setup(600, 50, 1000), locks, Effort { max_changes })
+}
+
+const waiting_staircase = "rate 800,50,1000; energy 800,38,1000; rate 1052,38,1000; "
+  + "energy 1052,29,1000; rate 1379,29,1000; energy 1379,22,1000; rate 1818,22,1000; "
+  + "energy 1818,20,1000; rate 1900,20,1000; length 1900,20,250"
+
+test "one setting waits while the other two make a staircase" {
+  unit = "{sample_unit}\nfloor: rate * energy >= 30_000"
+  locks = Locks { length: each(false, true) }
+  expect route_that_waits(unit, each(u32(1000), 10), locks) == waiting_staircase
+  expect route_that_waits(unit, 9, locks) == "in the way: average power, compressor, floor"
+}
+
+test "a staircase in which one setting waits comes before parking" {
+  unit = "{sample_unit}{floor}\nenergy parks at 0"
+  expect route_that_waits(unit, each(u32(1000), 10)) == waiting_staircase
+  expect route_that_waits(unit, 9)
+    == "park energy 600,0,1000; rate 1900,0,1000; energy 1900,20,1000; length 1900,20,250"
+}
