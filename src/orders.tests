@@ -129,9 +129,17 @@ fn changes_by_turns(allowed: Set<Setup>, trip: Trip, turns: [Setting]) -> Int? {
   count
 }
 
+// The same, when just two take turns, and one change of the third then finishes the trip.
+fn changes_by_waiting(allowed: Set<Setup>, trip: Trip, turns: [Setting]) -> Int? {
+  nearly = trip.end.changed(turns[2], trip.start.get(turns[2]))
+  count = try changes_by_turns(allowed, Trip { ..trip, end: nearly }, turns[..2])
+  if moves(allowed, trip, nearly, turns[2]).has(trip.end) { count + 1 } else { none }
+}
+
 fn fewest_by_turns(allowed: Set<Setup>, trip: Trip) -> Int? {
   ways = Priority.all.map(one => one.name.split('_').filter_map(name => Setting.from_name(name)))
-  ways.filter_map(turns => changes_by_turns(allowed, trip, turns)).min()
+  together = ways.filter_map(turns => changes_by_turns(allowed, trip, turns))
+  (together + ways.filter_map(turns => changes_by_waiting(allowed, trip, turns))).min()
 }
 
 // Tries every order that takes no detour, shortest first.
@@ -215,6 +223,43 @@ test "a drawn window is crossed whenever any order crosses it, and in as few cha
   for _ in 0..5 {
     trip = random_trip(edit rng, unit.allowed)
     fewest = fewest_of_any_order(allowed, trip)
+    expect find(envelope, trip, 1000)?.size == fewest
+    if fewest is some(count) and count > 3 {
+      expect find(envelope, trip, count)?.size == count
+      expect find(envelope, trip, count - 1) is none
+    }
+  }
+}
+
+// Adds limits that may have any of the settings, so that the third may shut the window off.
+fn random_shuttered_window(edit rng: random.Rng) -> Window {
+  var unit = random_window(edit rng)
+  for index in 0..=rng.below(3) {
+    if unit.allowed.is_empty() { break }
+
+    near = List.filled_by(6, _ => pick(edit rng, unit.allowed))
+    condition = if rng.below(2) == 0 {
+      drawn.random_condition(edit rng, near)
+    } else {
+      drawn.random_band(edit rng, near[0])
+    }
+
+    unit.description += "\n{index}: {condition.text}"
+    unit.allowed.retain(one => condition.is_true(one))
+  }
+
+  unit
+}
+
+test "a drawn window is crossed if its settings can take turns while the third waits" (seed: u32) {
+  var rng = random.new(seed)
+  unit = random_shuttered_window(edit rng)
+  if unit.allowed.is_empty() { return }
+
+  (envelope, allowed) = (descriptions.compile(unit.description), Set.of(unit.allowed))
+  for _ in 0..30 {
+    trip = random_trip(edit rng, unit.allowed)
+    fewest = fewest_by_turns(allowed, trip)
     expect find(envelope, trip, 1000)?.size == fewest
     if fewest is some(count) and count > 3 {
       expect find(envelope, trip, count)?.size == count

@@ -81,6 +81,14 @@ fn Model.changes_by_turns(self, turns: [Setting]) -> Int? {
   count
 }
 
+// The same, when just two take turns, and one change of the third then finishes the trip.
+fn Model.changes_by_waiting(self, turns: [Setting]) -> Int? {
+  nearly = @end.changed(turns[2], @start.get(turns[2]))
+  if not @can_move(nearly, turns[2], @end.get(turns[2])) { return none }
+
+  (try Model { ..self, end: nearly }.changes_by_turns(turns[..2])) + 1
+}
+
 // Lists the values that a setting has after each of its changes, if it's parked and if it isn't.
 fn Model.itineraries(self, setting: Setting) -> List<List<i32>> {
   (first, last) = (@start.get(setting), @end.get(setting))
@@ -140,8 +148,9 @@ fn Model.check_changes(self, changes: [Change]) {
 }
 
 fn Model.check(self, plan: Plan, effort: Effort) {
-  by_turns =
-    ways().filter_map(turns => @changes_by_turns(turns)).filter(n => n <= effort.max_changes).min()
+  counts = ways().filter_map(turns => @changes_by_turns(turns))
+    + ways().filter_map(turns => @changes_by_waiting(turns))
+  by_turns = counts.filter(n => n <= effort.max_changes).min()
   by_parking = if @fewest_by_parking() is some(n) and n <= effort.max_changes { n } else { none }
   changes = plan.order else {
     expect by_parking is none and by_turns is none

@@ -186,6 +186,11 @@ static int fewest_changes(const Model *model, laser_Setup start, laser_Setup end
       const laser_Setting turns[] = {all[first], all[second], all[3 - first - second]};
       int count = changes_by_turns(model, start, end, locks, turns);
       if (count < fewest) fewest = count;
+
+      // The third setting may instead wait for the others, and then make one change.
+      laser_Setup nearly = changed(end, turns[2], steps_of(start, turns[2]));
+      count = changes_by_turns(model, start, nearly, locks, turns);
+      if (count < fewest - 1) fewest = count + !is_same(nearly, end);
     }
   }
   return fewest;
