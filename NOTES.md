@@ -33,6 +33,9 @@ Both arise only when a wanted value is outside the acceptable values of the same
 14. If changing each setting once, or parking, would work within `max_changes`, my plan has an
     order, however few splits the effort allows.
 15. No value of the answer is ever altered past the lowest or the highest that I gave.
+16. If two settings can take turns to their final values while the third waits, and one change of
+    the third then finishes the trip within `max_changes`, I'm given an order that doesn't park and
+    is no longer than that.
 
 ## Other rules
 - A change is a jump unless its setting sweeps, so only the setup after it is checked. It may skip

@@ -141,7 +141,8 @@ int main(void) {
 - **A limit binds** if moving one setting of the answer by one step would break it.
 - **An order** lists the setup after each change. It changes each setting once if that's possible,
   otherwise tries a staircase of smaller changes, and only then parks, even if that would be
-  shorter.
+  shorter. In a staircase the settings take turns, and each goes as far as it can. Or two do that
+  while the third waits, and its one change finishes the trip.
 - **A change is a jump, unless its setting sweeps.** The values that a jump skips aren't checked,
   and may lie in a band that a limit with `or` or `if` forbids. A sweep is still one change, but
   each whole value after the one that it starts from has to be allowed. That check is exact at any
@@ -150,8 +151,10 @@ int main(void) {
   and later straight to its final one. Only the first of those two changes has `parks` set. A locked
   setting is never parked. All the changes count toward `effort.max_changes`.
 - **"No order" doesn't mean that none exists.** An order takes no detour but parking, and a
-  staircase may be missed, as it was in 11 of 51,735 plans on small drawn units whose settings all
-  jump. One that's found needn't be the shortest.
+  staircase may be missed, such as one in which a setting has to stop short, or move partway
+  through. How often depends on the unit. With settings that all jump, it happened in 1 of 75,580
+  plans on small drawn units, where few need a staircase, and in 91 of 49,080 on narrow windows with
+  a few more limits. One that's found needn't be the shortest.
 - **With no order, `in_the_way` says why.** Each way of changing each differing setting once has a
   first forbidden setup, and it names the limits that those break, with the ranges first. It's empty
   if there's an order, or if only `effort.max_changes` rules out changing each setting once.
@@ -178,8 +181,8 @@ With steps of 1 Hz and 1 nJ and five limits, a plan takes about 0.05 ms. With 20
 about 1 ms, and the slowest of a thousand took about 20 ms. With a few limits, a search that reaches
 the default effort takes from 0.3 to 2 s, and more limits make that longer in proportion. Parking
 checks 550 changes at most, which took about 1 s with 20,000 limits. A staircase takes no splits,
-and its time goes by its changes times the limits: with 2,000 limits, 151 changes take about 0.3 s,
-and 601 take about 1 s.
+and its time goes by its changes times the limits: with 2,000 limits, 151 changes take 0.1 to 0.3 s,
+and 601 take under 1 s.
 
 ## What's proved
 The claims are in laser.stet. For every description that's accepted:
@@ -242,9 +245,10 @@ For every call, whatever bytes a description has:
   billion values is quick to check.
 - That a staircase may pass through values that aren't acceptable, that a zeroed `acceptable` gives
   none, and how the small caller reads them.
-- That staircases are found, with as few changes as taking turns can give. Between a floor and a
-  ceiling on two settings, that's also compared with trying every order that takes no detour. With
-  other limits, a staircase may be missed, or a shorter one may exist.
+- That staircases are found, with as few changes as taking turns can give, with or without one
+  setting that waits. Between a floor and a ceiling on two settings, that's also compared with
+  trying every order that takes no detour. With other limits, a staircase may be missed, or a
+  shorter one may exist.
 - That the default effort is enough for ceilings and bands, even ones that touch, for a floor and a
   ceiling on the same sum or product, and for a floor on the product of two settings with a ceiling
   on that of all three. Each may have an `if` or an `or`, with its comparisons in any order.

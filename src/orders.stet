@@ -3,6 +3,7 @@
 //
 // The settings take turns, and each moves as far toward its final value as the limits let it.
 // Usually that's all the way. Between two limits that are close together, it makes a staircase.
+// Going early can shut a staircase off, so each setting is also tried waiting for the other two.
 
 import ./envelopes { Envelope }
 import ./goals { Priority }
@@ -92,17 +93,36 @@ pub fn find(envelope: Envelope, trip: Trip, max_changes: Int) -> List<Change>? {
   }
 
   var best: List<Change>? = none, most = max_changes
-  for turns in Priority.all {
-    if take_turns(envelope, trip, turns, most) is some(changes) {
-      most = changes.size - 1
-      best = changes
+  for third_waits in [false, true] {
+    for turns in Priority.all {
+      if trip.adds_nothing(turns, third_waits, most) { continue }
+
+      if take_turns(envelope, trip, turns, third_waits, most) is some(changes) {
+        most = changes.size - 1
+        best = changes
+      }
     }
   }
 
   best
 }
 
-fn take_turns(envelope: Envelope, trip: Trip, turns: Priority, max_changes: Int) -> List<Change>? {
+// Says whether a way of taking turns could only repeat another. If just two settings change, the
+// other need only be tried in third place. Waiting only matters in a staircase of all three.
+fn Trip.adds_nothing(self, turns: Priority, third_waits: Bool, max_changes: Int) -> Bool {
+  changing = Setting.all.count(setting => @start.get(setting) != @end.get(setting))
+  if third_waits { return changing < 3 or max_changes <= 3 }
+
+  changing == 2 and @start.get(turns.third) != @end.get(turns.third)
+}
+
+fn take_turns(
+  envelope: Envelope,
+  trip: Trip,
+  turns: Priority,
+  third_waits: Bool,
+  max_changes: Int,
+) -> List<Change>? {
   claim if result is some(changes) { trip.is_made_by(envelope, changes) }
 
   spec fewest = trip.count_changed(trip.end)
@@ -124,6 +144,9 @@ fn take_turns(envelope: Envelope, trip: Trip, turns: Priority, max_changes: Int)
 
     size_before = changes.size
     for setting in [turns.first, turns.second, turns.third] {
+      would_finish = setup.changed(setting, trip.end.get(setting)) == trip.end
+      if third_waits and setting == turns.third and not would_finish { continue }
+
       setup = advance(envelope, trip, setup, setting) else continue
       changes.push(Change { setting, setup })
     }
