@@ -1,27 +1,20 @@
 # Notes
 
 ## Open questions
-Both arise only when a wanted value is outside the acceptable values of the same request.
-- **Should an allowed request be altered to make it acceptable?** The ticket on acceptable values
-  says that the answer's values are all acceptable, but SPEC.md and rule 2 say that an allowed
-  request comes back unchanged, and the ticket doesn't mention that. So rule 2 wins: on
-  hosts/c/sample.unit, 100,50,250 with `energy=95..` gives 100,50,250, and not 100,95,250.
-- **Should a plan say that a value stopped at an acceptable end?** The ticket says that those are
-  never listed as binding, so rule 7 has an exception: 420,40,250 with `rate=500..` gives
-  500,40,250 and no binding. `broken_limits` still names what ruled out the wanted setup.
+None.
 
 ## Rules that always hold
 1. Every setup that I'm given, including each one along the way, satisfies all the limits.
-2. If what I ask for is allowed, I get exactly that.
+2. If what I ask for is allowed, I get exactly that, even if it's outside my own acceptable values.
 3. A value that I've locked is never altered to make the others fit, even for a moment.
 4. No allowed setup that keeps my locks, and that I'd accept, is nearer to my request than the one
    that I'm given.
 5. I'm only told that nothing fits when no allowed setup that I'd accept keeps my locks.
 6. An order changes one setting at a time, and ends at the setup that I was given. A change that
    doesn't park moves toward the setting's final value, and never overshoots.
-7. If I don't get what I asked for, I'm told of a limit that's in the way, unless one step nearer is
-   past the lowest or the highest that I gave. Each limit that one step would break is named, and no
-   other.
+7. If I don't get what I asked for, I'm told of a limit that's in the way. But a value that stops at
+   the lowest or the highest that I gave needs no binding. Each limit that one step would break is
+   named, and no other.
 8. If changing each setting once would work, within `max_changes`, I'm given such an order.
 9. The limits that are kept are exactly those that the description's text states.
 10. No description or valid request makes the library panic or loop forever.

@@ -82,6 +82,8 @@ With the energy locked, it can't be parked, and the plan says what's in the way.
     resonance: rate < 410 or rate > 430
     compressor: if length < 300 and rate > 1000 then energy <= 20
 
+- `#` starts a comment wherever it stands, and nothing else does. So `#1: energy <= 20` is only a
+  comment, and `// old: energy <= 20` is a limit.
 - Each setting needs a range, which includes both ends and lies within 0..2,000,000,000.
 - A setting may have one line like `rate sweeps`, and one like `energy parks at 0`, whose value has
   to be in its range. They may stand anywhere. A line with a colon is always a limit.
@@ -89,6 +91,8 @@ With the energy locked, it can't be parked, and the plan says what's in the way.
   begin with `if`, comparisons joined by `and`, and `then`.
 - A limit's name can't have `<` or `>`, since a condition there would be ignored. So write
   "above 1 MHz", and not "rate > 1 MHz".
+- Whatever else is before a colon is only a name, even if it has `≤`, `=` or "rate sweeps". So
+  `if length ≤ 300: energy <= 20` holds at every length.
 - Each side of a comparison adds and subtracts products of whole numbers and settings. A product
   can't have a setting twice. There's no division, so write `energy / length <= 0.5` as
   `2 * energy <= length`.
@@ -97,6 +101,8 @@ With the energy locked, it can't be parked, and the plan says what's in the way.
   it as two.
 - To keep the arithmetic exact, numbers may come to 10^18, and the factor of
   `rate * energy * length` to 10^9.
+- Nothing marks a description's end. One that's cut short may be accepted with weaker limits, so the
+  caller has to pass all of it.
 
 ## Calling it
 ```c
@@ -137,7 +143,8 @@ int main(void) {
   then the third. A lock outranks them all.
 - **Acceptable values** narrow the choice when the wanted setup isn't allowed. An end that's left
   zeroed isn't given. They're only about where the laser ends up, so an order may pass through other
-  values, or park at one. They aren't limits, and are never listed as binding, broken or in the way.
+  values, or park at one. They aren't limits, and are never listed as binding, broken or in the way,
+  so a value that stops at an acceptable end may have no binding.
 - **A limit binds** if moving one setting of the answer by one step would break it.
 - **An order** lists the setup after each change. It changes each setting once if that's possible,
   otherwise tries a staircase of smaller changes, and only then parks, even if that would be
@@ -146,7 +153,8 @@ int main(void) {
 - **A change is a jump, unless its setting sweeps.** The values that a jump skips aren't checked,
   and may lie in a band that a limit with `or` or `if` forbids. A sweep is still one change, but
   each whole value after the one that it starts from has to be allowed. That check is exact at any
-  effort.
+  effort. So a sweep can't leave a forbidden setup unless its first step is allowed, even to turn
+  the energy down.
 - **In an order that parks,** each setting goes straight to its final value, or to its parking value
   and later straight to its final one. Only the first of those two changes has `parks` set. A locked
   setting is never parked. All the changes count toward `effort.max_changes`.

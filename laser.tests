@@ -538,3 +538,19 @@ test "a staircase in which one setting waits comes before parking" {
   expect route_that_waits(unit, 9)
     == "park energy 600,0,1000; rate 1900,0,1000; energy 1900,20,1000; length 1900,20,250"
 }
+
+test "`#` starts a comment wherever it stands, and all else before a colon is only a name" {
+  unit = Unit.compile("""
+    {description}
+    #1: energy <= 20
+    // old: energy <= 20
+    if length ≤ 300: energy <= 20
+    if length = 300: energy <= 20
+    """)
+
+  expect unit.broken_limits(setup(1, 21, 5000)) == ["// old", "if length ≤ 300", "if length = 300"]
+}
+
+test "a sweep can't turn the energy down from several steps over a limit" {
+  expect route(motors, setup(1000, 10, 250), setup(1000, 45, 250)) == "in the way: average power"
+}
