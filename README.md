@@ -175,8 +175,8 @@ int main(void) {
   - Where limits meet along a curve, other than a floor and a ceiling on the same sum or product, or
     a floor on the product of two settings and a ceiling on that of all three. One more term may be
     enough, as with a floor on `rate * energy + 1000 * length` and a ceiling on all three. Each side
-    of a band counts as a floor or a ceiling. In a limit with over 16 comparisons, those that link
-    settings may not be told apart.
+    of a band counts as a floor or a ceiling. A limit with over 16 comparisons may make the search
+    give up on any curve.
 - **`max_splits` is for each search.** If a limit has more than one comparison that links settings,
   as a band on `rate * energy` does, two shorter searches come before the full one. They have a
   hundredth and a quarter of the splits, and the second takes that limit case by case.
@@ -186,11 +186,12 @@ int main(void) {
   the call is inside `laser_TRY`, which laser_rt.h describes.
 
 With steps of 1 Hz and 1 nJ and five limits, a plan takes about 0.05 ms. With 200 limits it takes
-about 1 ms, and the slowest of a thousand took about 20 ms. With a few limits, a search that reaches
-the default effort takes from 0.3 to 2 s, and more limits make that longer in proportion. Parking
-checks 550 changes at most, which took about 1 s with 20,000 limits. A staircase takes no splits,
-and its time goes by its changes times the limits: with 2,000 limits, 151 changes take 0.1 to 0.3 s,
-and 601 take under 1 s.
+about 1 ms, and the slowest of a thousand took about 20 ms. On a table of 1,000 power windows, the
+search for the nearest setup can take 1 s. With a few limits, a search that reaches the default
+effort takes from 0.3 to 2 s, and more limits make that longer in proportion. Parking checks 550
+changes at most, which took about 1 s with 20,000 limits. A staircase takes no splits, and its time
+goes by its changes times the limits: with 2,000 limits, 151 changes take 0.1 to 0.3 s, and 601 take
+under 1 s.
 
 ## What's proved
 The claims are in laser.stet. For every description that's accepted:
