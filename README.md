@@ -267,7 +267,7 @@ For every call, whatever bytes a description has:
 - That threads may share a unit.
 
 The tests compare the library with trying every setup of random units, whose ranges are narrow but
-may be as high as 2,000,000,000. test/hosts.sh runs seven full-sized units from C on several
+may be as high as 2,000,000,000. test/plans.sh runs seven full-sized units from C on several
 threads, with and without acceptable values, and works out for itself which requests should get an
 order, and how long each should be.
 

@@ -1,4 +1,5 @@
-// Asks the library about one request, and prints the plan.
+// The small caller, and the example to copy. It asks the library about one request, and prints the
+// plan. Its calls to the library are in main and answer, and README.md says how to build and run it.
 #include "laser.h"
 #include <ctype.h>
 #include <errno.h>

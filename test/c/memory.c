@@ -30,7 +30,7 @@ static void check(const char *terms, const char *premise) {
       unit.kind != laser_UnitOrBadDescription_ok ||
       laser_try_Unit_plan(&heap, &unit.ok, &current, &request, &effort, &plan) != laser_RETURNED ||
       plan.kind != laser_PlanOrRefusal_ok) {
-    fprintf(stderr, "growth.c: no plan for `%s%s` in %d times the description's size\n", premise,
+    fprintf(stderr, "memory.c: no plan for `%s%s` in %d times the description's size\n", premise,
             terms, memory_per_byte);
     exit(1);
   }

@@ -1,19 +1,12 @@
 // Sends random requests to full-sized units from several threads at once, and checks each plan
 // against the same limits written in C. It also prints how long the plans took.
+#include "check.h"
 #include "laser.h"
 #include <limits.h>
 #include <pthread.h>
 #include <stdio.h>
 #include <stdlib.h>
 #include <time.h>
-
-#define CHECK(condition) \
-  do { \
-    if (!(condition)) { \
-      fprintf(stderr, "check.c:%d: failed: %s\n", __LINE__, #condition); \
-      exit(1); \
-    } \
-  } while (0)
 
 enum { thread_count = 4, requests_per_thread = 250, table_rows = 200 };
 

@@ -1,5 +1,6 @@
 // Crosses drawn calibration tables by staircases. Each plan has to be quick, and each of its changes
 // has to go as far as the table lets it.
+#include "check.h"
 #include "laser.h"
 #include <signal.h>
 #include <stdio.h>
@@ -7,19 +8,10 @@
 #include <string.h>
 #include <sys/time.h>
 
-#define CHECK(condition) \
-  do { \
-    if (!(condition)) { \
-      fprintf(stderr, "tables.c:%d: failed on table %u: %s\n", __LINE__, seed, #condition); \
-      exit(1); \
-    } \
-  } while (0)
-
 enum { table_count = 12, max_bands = 1000, max_line_size = 150, max_seconds = 3 };
 enum { highest = 400000 };
 
 static const char *const names[] = {"rate", "energy", "length"};
-static unsigned seed;
 
 // Each band of one setting has a window for the product of that setting and another.
 typedef struct {
@@ -126,7 +118,8 @@ static void check_table(void) {
 }
 
 int main(void) {
-  for (seed = 1; seed <= table_count; seed++) {
+  for (unsigned seed = 1; seed <= table_count; seed++) {
+    fprintf(stderr, "table %u\n", seed);  // So that a failure says which table it was on.
     srand(seed);
     check_table();
   }
