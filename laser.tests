@@ -2,48 +2,46 @@ import random
 import ./src/bindings { Direction }
 import ./src/goals { Priority }
 import ./src/requests { Acceptable, Bounds, Locks }
-import ./src/samples
+import ./tests/samples
 import ./src/setups { Setting }
-
-const description = """
-  rate 1..2000
-  energy 0..400
-  length 200..9000
-  average power: rate * energy <= 40_000
-  peak power: 2 * energy <= length
-  """
-
-fn setup(rate: i32, energy: i32, length: i32) -> Setup { Setup { rate, energy, length } }
-
-fn ask(wanted: Setup, locks: Locks = Locks {}, effort: Effort = Effort {}) -> Plan {
-  request = Request { wanted, priority: :rate_length_energy, locks }
-  Unit.compile(description).plan(setup(1, 0, 200), request, effort)
+import ./tests/asking { ask, bindings_of, order_of, route }
+import ./tests/units {
+  at_least, at_most, between, fine_ranges, heat_unit, motors, motors_without, plain_unit,
+  sample_unit, setup,
 }
 
 test "an allowed request comes back unchanged, with no effort" {
-  expect ask(setup(100, 400, 800), effort: Effort { max_splits: 0 }).setup == setup(100, 400, 800)
+  wanted = setup(100, 400, 800)
+  expect ask(plain_unit, wanted, effort: Effort { max_splits: 0 }).setup == wanted
 }
 
 test "a lock outranks the priorities" {
-  expect ask(setup(1000, 300, 250)).setup == setup(1000, 40, 250)
-  expect ask(setup(1000, 300, 250), Locks { energy: true }).setup == setup(133, 300, 600)
+  (wanted, locks) = (setup(1000, 300, 250), Locks { energy: true })
+  expect ask(plain_unit, wanted, :rate_length_energy).setup == setup(1000, 40, 250)
+  expect ask(plain_unit, wanted, :rate_length_energy, locks: locks).setup == setup(133, 300, 600)
 }
 
 test "locks that can't be kept are refused" {
-  expect ask(setup(1000, 41, 250), Locks { rate: true, energy: true }) fails :nothing_fits
-  expect ask(setup(2001, 0, 250), Locks { rate: true }) fails :nothing_fits
+  (wanted, locks) = each(
+    (setup(1000, 41, 250), Locks { rate: true, energy: true }),
+    (setup(2001, 0, 250), Locks { rate: true }),
+  )
+
+  expect ask(plain_unit, wanted, :rate_length_energy, locks: locks) fails :nothing_fits
 }
 
 test "any numbers may be asked for" {
-  expect ask(setup(i32.max_value(), i32.min_value(), -1)).setup == setup(2000, 0, 200)
+  wanted = setup(i32.max_value(), i32.min_value(), -1)
+  expect ask(plain_unit, wanted, :rate_length_energy).setup == setup(2000, 0, 200)
 }
 
 test "a search that's cut short says so" {
-  expect ask(setup(1000, 300, 250), effort: Effort { max_splits: 2 }) fails :out_of_effort
+  (wanted, effort) = (setup(1000, 300, 250), Effort { max_splits: 2 })
+  expect ask(plain_unit, wanted, :rate_length_energy, effort: effort) fails :out_of_effort
 }
 
 test "limits that contradict each other are refused" {
-  expect Unit.compile(description + "\nbright: rate * energy > 40_000") fails BadDescription {
+  expect Unit.compile(plain_unit + "\nbright: rate * energy > 40_000") fails BadDescription {
     line: 0,
     message: "no setup satisfies all the limits",
   }
@@ -126,7 +124,7 @@ test "plans agree with the model" (seed: u32) {
 }
 
 test "a limit that rules a value out by itself isn't hidden by the long edges of others" {
-  unit = Unit.compile("""
+  unit = """
     rate 1..2_000_000
     energy 1..400_000
     length 190..1_000_000
@@ -134,75 +132,50 @@ test "a limit that rules a value out by itself isn't hidden by the long edges of
     pump: rate * energy + 20_000 * energy <= 42_000_000_000
     chiller: rate * energy + 5000 * rate <= 45_000_000_000
     stretcher: if length > 15_000 then energy >= 30 * length
-    """)
+    """
 
-  request = Request { wanted: setup(1_000_000, 300_000, 500_000), priority: :length_rate_energy }
-  expect unit.plan(setup(1, 1, 190), request, Effort {}).setup == setup(1_000_000, 40_000, 15_000)
+  plan = ask(unit, setup(1_000_000, 300_000, 500_000), :length_rate_energy)
+  expect plan.setup == setup(1_000_000, 40_000, 15_000)
 }
 
 test "a floor that has an `if` meets a ceiling as a plain one does" {
-  unit = Unit.compile("""
+  unit = """
     rate 1..2_000_000
     energy 1..400_000
     length 190..20_000
     hot: rate * energy + 1_000_000 * length <= 50_000_000_000
     cold: if length > 300 then rate * energy >= 38_000_000_000
-    """)
+    """
 
-  request = Request { wanted: setup(1_000_000, 39_000, 20_000), priority: :length_rate_energy }
-  expect unit.plan(setup(1, 1, 190), request, Effort {}).setup == setup(1_000_000, 38_000, 12_000)
+  plan = ask(unit, setup(1_000_000, 39_000, 20_000), :length_rate_energy)
+  expect plan.setup == setup(1_000_000, 38_000, 12_000)
 }
 
-// Asks a unit whose floor and ceiling meet along a curve, at length 10,526.
-fn ask_heat_unit(wanted: Setup, priority: Priority, locks: Locks = Locks {}) -> Plan {
-  unit = Unit.compile("""
-    rate 1000..2000000
-    energy 0..400000
-    length 190..20000
-    floor: rate * energy >= 38_000_000_000
-    heat: rate * energy * length <= 400_000_000_000_000
-    """)
-
-  unit.plan(setup(200_000, 200_000, 250), Request { wanted, priority, locks }, Effort {})
-}
-
-fn heat_stops(settings: [Setting]) -> List<Binding> {
-  settings.map(setting => Binding { limit: "heat", setting, direction: :up })
-}
-
-fn changed_settings(plan: Plan) -> List<Setting>? {
-  plan.order.map(changes => changes.map(change => change.setting))
-}
+const heat_start = Setup { rate: 200_000, energy: 200_000, length: 250 }
 
 test "the heat unit gives its longest pulse at the wanted rate" {
-  plan = ask_heat_unit(setup(200_000, 200_000, 20_000), :length_rate_energy)
+  plan = ask(heat_unit, setup(200_000, 200_000, 20_000), :length_rate_energy, heat_start)
   expect plan.setup == setup(200_000, 190_005, 10_526)
-  expect plan.bindings == heat_stops([:rate, :energy, :length])
-  expect changed_settings(plan) == some([:energy, :length])
+  expect bindings_of(plan) == ["rate up: heat", "energy up: heat", "length up: heat"]
+  expect order_of(plan) == "energy 200000,190005,250; length 200000,190005,10526"
 }
 
 test "the heat unit gives its longest pulse at the wanted energy" {
-  plan = ask_heat_unit(setup(200_000, 200_000, 20_000), :length_energy_rate)
+  plan = ask(heat_unit, setup(200_000, 200_000, 20_000), :length_energy_rate, heat_start)
   expect plan.setup == setup(190_005, 200_000, 10_526)
-  expect plan.bindings == heat_stops([:rate, :energy, :length])
-  expect changed_settings(plan) == some([:rate, :length])
+  expect bindings_of(plan) == ["rate up: heat", "energy up: heat", "length up: heat"]
+  expect order_of(plan) == "rate 190005,200000,250; length 190005,200000,10526"
 }
 
 test "the heat unit gives its longest pulse at a high rate" {
-  plan = ask_heat_unit(setup(1_000_000, 40_000, 12_000), :length_rate_energy)
+  plan = ask(heat_unit, setup(1_000_000, 40_000, 12_000), :length_rate_energy, heat_start)
   expect plan.setup == setup(1_000_000, 38_001, 10_526)
-  expect plan.bindings == heat_stops([:energy, :length])
+  expect bindings_of(plan) == ["energy up: heat", "length up: heat"]
 }
 
 test "nothing fits the heat unit if a longer pulse is locked" {
-  wanted = setup(200_000, 200_000, 20_000)
-  expect ask_heat_unit(wanted, :length_rate_energy, Locks { length: true }) fails :nothing_fits
-}
-
-// Asks for a setup that isn't allowed, on a unit with steps of 1 Hz, 1 nJ and 1 fs.
-fn ask_fine_unit(limits: Str, current: Setup, request: Request) -> Plan {
-  unit = Unit.compile("rate 1000..2000000\nenergy 0..400000\nlength 190..20000\n{limits}")
-  unit.plan(current, request, Effort {})
+  (wanted, locks) = (setup(200_000, 200_000, 20_000), Locks { length: true })
+  expect ask(heat_unit, wanted, :length_rate_energy, heat_start, locks) fails :nothing_fits
 }
 
 test "the heat unit gives its longest pulse when the ceiling is one of two alternatives" {
@@ -214,12 +187,12 @@ test "the heat unit gives its longest pulse when the ceiling is one of two alter
     "if rate * energy * length > 400_000_000_000_000 then 20 * energy <= length",
   )
 
-  limits = "floor: rate * energy >= 38_000_000_000\nheat: {heat}"
-  request = Request { wanted: setup(200_000, 200_000, 20_000), priority: :length_rate_energy }
-  plan = ask_fine_unit(limits, setup(200_000, 200_000, 250), request)
+  unit = fine_ranges + "floor: rate * energy >= 38_000_000_000\nheat: {heat}"
+  plan =
+    ask(unit, setup(200_000, 200_000, 20_000), :length_rate_energy, setup(200_000, 200_000, 250))
   expect plan.setup == setup(200_000, 190_005, 10_526)
-  expect plan.bindings == heat_stops([:rate, :energy, :length])
-  expect changed_settings(plan) == some([:energy, :length])
+  expect bindings_of(plan) == ["rate up: heat", "energy up: heat", "length up: heat"]
+  expect order_of(plan) == "energy 200000,190005,250; length 200000,190005,10526"
 }
 
 // Forbids the values of `rate * energy` from `low` to `high`, in watts, with either side first.
@@ -236,52 +209,12 @@ test "a band that touches another, or a ceiling, is passed as if they were one" 
     ("power: rate * energy <= 60_000_000_000\nband: {band(10, 60)}", "band")
   }
 
-  request = Request {
-    wanted: setup(400_000, 150_000, 250),
-    priority: :rate_energy_length,
-    acceptable: Acceptable { energy: at_least(100_000) },
-  }
-
-  plan = ask_fine_unit(limits, setup(50_000, 100_000, 250), request)
+  (from, wanted) = (setup(50_000, 100_000, 250), setup(400_000, 150_000, 250))
+  acceptable = Acceptable { energy: at_least(100_000) }
+  plan = ask(fine_ranges + limits, wanted, from: from, acceptable: acceptable)
   expect plan.setup == setup(99_999, 100_001, 250)
-  expect stops(plan) == ["rate up: {name}", "energy up: {name}"]
+  expect bindings_of(plan) == ["rate up: {name}", "energy up: {name}"]
   expect plan.order?.size == 2
-}
-
-const motors = """
-  rate 1..2000
-  energy 0..400
-  length 190..20000
-  average power: rate * energy <= 40_000
-  peak power: 2 * energy <= length
-  resonance: if energy > 10 then rate < 410 or rate > 430
-  rate sweeps
-  energy sweeps
-  energy parks at 0
-  """
-
-fn motors_without(line: Str) -> Text { motors.replace(line, "") }
-
-// Asks for an allowed setup, and returns the plan's order as text, or else what's in its way.
-fn route(
-  unit: Str,
-  wanted: Setup,
-  from: Setup = Setup { rate: 1000, energy: 40, length: 250 },
-  locks: Locks = Locks {},
-  effort: Effort = Effort {},
-) -> Text {
-  request = Request { wanted, priority: each(Priority.all), locks }
-  plan = Unit.compile(unit).plan(from, request, effort)
-  expect plan.setup == wanted
-
-  changes = plan.order else return "in the way: {plan.in_the_way.join(", ")}"
-  expect plan.in_the_way.is_empty()
-  changes
-    .map(change => {
-      Setup { rate, energy, length } = change.setup
-      "{if change.parks { "park " } else { "" }}{change.setting.name} {rate},{energy},{length}"
-    })
-    .join("; ")
 }
 
 test "the energy is parked while the rate sweeps through a resonance" {
@@ -327,7 +260,7 @@ test "only the first forbidden setup of each way counts, with all that it breaks
 }
 
 test "a unit that neither sweeps nor parks has limits in the way too, with the ranges first" {
-  expect route(description, setup(100, 100, 500), setup(3000, 300, 100))
+  expect route(plain_unit, setup(100, 100, 500), setup(3000, 300, 100))
     == "in the way: rate, length, average power, peak power"
 }
 
@@ -402,7 +335,7 @@ test "a bad line on sweeping or parking is refused at that line" {
     "power sweeps",
   )
 
-  expect Unit.compile("{motors}\n{line}") fails BadDescription { line: 10, .. }
+  expect Unit.compile(motors + line) fails BadDescription { line: 13, .. }
   expect Unit.compile("length parks at 20001\n{motors}") fails BadDescription { line: 1, .. }
   expect Unit.compile("length parks at 20000\n{motors}") succeeds
 }
@@ -413,106 +346,76 @@ test "a limit named `length sweeps` leaves the length jumping" {
   expect route(unit, setup(1000, 40, 500)) == "length 1000,40,500"
 }
 
-const sample_unit = """
-  rate 1..2000
-  energy 0..400
-  length 190..20000
-  average power: rate * energy <= 40_000
-  peak power: 2 * energy <= length
-  resonance: rate < 410 or rate > 430
-  compressor: if length < 300 and rate > 1000 then energy <= 20
-  """
-
-fn at_least(lowest: Int) -> Bounds { Bounds { lowest } }
-fn at_most(highest: Int) -> Bounds { Bounds { highest } }
-fn between(lowest: Int, highest: Int) -> Bounds { Bounds { lowest, highest } }
-
-fn ask_within(
-  wanted: Setup,
-  rate: Bounds = Bounds {},
-  energy: Bounds = Bounds {},
-  length: Bounds = Bounds {},
-  priority: Priority = :rate_energy_length,
-  locks: Locks = Locks {},
-  unit: Str = sample_unit,
-) -> Plan {
-  request = Request { wanted, priority, locks, acceptable: Acceptable { rate, energy, length } }
-  Unit.compile(unit).plan(setup(1000, 40, 250), request, Effort {})
-}
-
-fn stops(plan: Plan) -> List<Text> {
-  plan.bindings.map(one => "{one.setting.name} {one.direction.name}: {one.limit}")
-}
-
-fn setups_on_the_way(plan: Plan) -> List<Setup>? {
-  plan.order.map(changes => changes.map(change => change.setup))
-}
-
 test "a lowest value makes a setting that matters more give way" {
-  wanted = setup(450, 100, 250)
-  plan = ask_within(wanted, energy: at_least(95))
+  plan = ask(sample_unit, setup(450, 100, 250), acceptable: Acceptable { energy: at_least(95) })
   expect plan.setup == setup(409, 97, 250)
-  expect stops(plan) == ["rate up: resonance", "energy up: average power"]
-  expect setups_on_the_way(plan) == some([setup(409, 40, 250), setup(409, 97, 250)])
+  expect bindings_of(plan) == ["rate up: resonance", "energy up: average power"]
+  expect order_of(plan) == "rate 409,40,250; energy 409,97,250"
 
-  expect ask_within(wanted, energy: at_least(89)).setup == setup(449, 89, 250)
-  expect ask_within(wanted, energy: at_least(88)).setup == setup(450, 88, 250)
+  (lowest, expected) = each((89, setup(449, 89, 250)), (88, setup(450, 88, 250)))
+  acceptable = Acceptable { energy: at_least(lowest) }
+  expect ask(sample_unit, setup(450, 100, 250), acceptable: acceptable).setup == expected
 }
 
 test "a highest value makes a setting that matters more give way" {
-  wanted = setup(100, 300, 250)
-  plan = ask_within(wanted, length: at_most(401), priority: :energy_rate_length)
+  (wanted, acceptable) = (setup(100, 300, 250), Acceptable { length: at_most(401) })
+  plan = ask(sample_unit, wanted, :energy_rate_length, acceptable: acceptable)
   expect plan.setup == setup(100, 200, 400)
-  expect stops(plan) == ["energy up: peak power", "length down: peak power"]
-  expect ask_within(wanted, priority: :energy_rate_length).setup == setup(100, 300, 600)
+  expect bindings_of(plan) == ["energy up: peak power", "length down: peak power"]
+  expect ask(sample_unit, wanted, :energy_rate_length).setup == setup(100, 300, 600)
 }
 
 test "several settings may have acceptable values" {
   wanted = setup(450, 100, 250)
-  expect ask_within(wanted, rate: at_least(431), energy: at_least(92)).setup == setup(434, 92, 250)
-  expect ask_within(wanted, rate: at_least(431), energy: at_least(93)) fails :nothing_fits
+  just_enough = Acceptable { rate: at_least(431), energy: at_least(92) }
+  too_few = Acceptable { rate: at_least(431), energy: at_least(93) }
+  expect ask(sample_unit, wanted, acceptable: just_enough).setup == setup(434, 92, 250)
+  expect ask(sample_unit, wanted, acceptable: too_few) fails :nothing_fits
 }
 
 test "acceptable values choose the side of a band" {
   wanted = setup(420, 40, 250)
-  expect ask_within(wanted).setup == setup(409, 40, 250)
-  expect ask_within(wanted, rate: at_least(415)).setup == setup(431, 40, 250)
-  expect ask_within(wanted, rate: between(410, 430)) fails :nothing_fits
+  (higher, inside) = (Acceptable { rate: at_least(415) }, Acceptable { rate: between(410, 430) })
+  expect ask(sample_unit, wanted).setup == setup(409, 40, 250)
+  expect ask(sample_unit, wanted, acceptable: higher).setup == setup(431, 40, 250)
+  expect ask(sample_unit, wanted, acceptable: inside) fails :nothing_fits
 }
 
 test "neither a lock nor an acceptable value gives way to the other" {
   (wanted, locks) = (setup(450, 100, 250), Locks { energy: true })
-  expect ask_within(wanted, rate: between(400, 500), locks: locks).setup == setup(400, 100, 250)
-  expect ask_within(wanted, rate: between(401, 500), locks: locks) fails :nothing_fits
-  expect ask_within(wanted, energy: at_most(99), locks: locks) fails :nothing_fits
+  fitting = Acceptable { rate: between(400, 500) }
+  expect ask(sample_unit, wanted, locks: locks, acceptable: fitting).setup == setup(400, 100, 250)
+
+  clashing = each(Acceptable { rate: between(401, 500) }, Acceptable { energy: at_most(99) })
+  expect ask(sample_unit, wanted, locks: locks, acceptable: clashing) fails :nothing_fits
 }
 
 test "acceptable values may be any numbers" {
   wanted = setup(5000, 10, 250)
   wide = each(between(-5, 2_147_483_647), between(Int.min_value(), Int.max_value()))
-  expect ask_within(wanted, rate: wide).setup == setup(2000, 10, 250)
+  expect ask(sample_unit, wanted, acceptable: Acceptable { rate: wide }).setup
+    == setup(2000, 10, 250)
 
   empty = each(at_least(2001), at_least(1 << 32), at_most(0), between(500, 499))
-  expect ask_within(wanted, rate: empty) fails :nothing_fits
+  expect ask(sample_unit, wanted, acceptable: Acceptable { rate: empty }) fails :nothing_fits
 }
 
 test "an order may park at a value that isn't acceptable" {
-  plan = ask_within(setup(300, 150, 400), energy: between(120, 150), unit: motors)
+  plan = ask(motors, setup(300, 150, 400), acceptable: Acceptable { energy: between(120, 150) })
   expect plan.setup == setup(300, 133, 400)
-  expect plan.order is some(changes)
-    and changes.size == 4
-    and changes.filter(one => one.parks).map(one => (one.setting, one.setup.energy))
-      == [(:energy, 0)]
+  expect order_of(plan)
+    == "park energy 1000,0,250; rate 300,0,250; length 300,0,400; energy 300,133,400"
 }
 
 test "an allowed request comes back unchanged, even if it isn't acceptable" {
+  (wanted, locks) = (setup(100, 50, 250), Locks { energy: each(false, true) })
   energy = each(at_least(95), at_most(49), at_least(401), between(60, 40))
-  plan = ask_within(setup(100, 50, 250), energy: energy, locks: Locks { energy: each(false, true) })
-  expect plan.setup == setup(100, 50, 250)
+  expect ask(sample_unit, wanted, locks: locks, acceptable: Acceptable { energy }).setup == wanted
 }
 
 test "any other request is made acceptable, and an acceptable end isn't a binding" {
-  plan = ask_within(setup(420, 40, 250), rate: at_least(500), length: at_most(200))
+  acceptable = Acceptable { rate: at_least(500), length: at_most(200) }
+  plan = ask(sample_unit, setup(420, 40, 250), acceptable: acceptable)
   expect plan.setup == setup(500, 40, 200) and plan.bindings.is_empty()
 }
 
@@ -541,7 +444,7 @@ test "a staircase in which one setting waits comes before parking" {
 
 test "`#` starts a comment wherever it stands, and all else before a colon is only a name" {
   unit = Unit.compile("""
-    {description}
+    {plain_unit}
     #1: energy <= 20
     // old: energy <= 20
     if length ≤ 300: energy <= 20

@@ -1,5 +1,5 @@
 import random
-import ./drawn
+import ../tests/drawn
 import ./setups { Setup }
 
 fn is_true(text: Str, setup: Setup) -> Bool {

@@ -1,7 +1,7 @@
 import random
 import ./descriptions
-import ./drawn { pick }
-import ./samples
+import ../tests/drawn { pick }
+import ../tests/samples
 
 type Steps = (i32, i32, i32)
 

@@ -1,9 +1,9 @@
 import random
 import ./descriptions
-import ./drawn
+import ../tests/drawn
 import ./formulas { max_factor, max_triple_factor }
 import ./goals { Priority }
-import ./samples
+import ../tests/samples
 
 fn setup(rate: i32, energy: i32, length: i32) -> Setup { Setup { rate, energy, length } }
 

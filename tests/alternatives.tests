@@ -3,10 +3,10 @@
 
 import random
 import ../laser { Effort, Unit }
-import ../src/drawn { pick }
+import ./drawn { pick }
 import ../src/goals { Priority }
 import ../src/requests { Acceptable, Bounds, Request }
-import ../src/samples
+import ./samples
 import ../src/setups { Setting, Setup }
 
 // A tenth of the default, so that there's plenty to spare.

@@ -2,11 +2,11 @@
 
 import random
 import ../laser { Effort, Plan, Unit }
-import ../src/drawn { pick }
+import ./drawn { pick }
 import ../src/goals { Priority }
 import ../src/orders { Change }
 import ../src/requests { Locks, Request }
-import ../src/samples { Sample }
+import ./samples { Sample }
 import ../src/setups { Setting, Setup }
 
 // One request to one unit. `end` is allowed.

@@ -3,9 +3,9 @@
 
 import random
 import ./drawn { Condition, pick, setting_names, value_of }
-import ./goals { Priority }
-import ./requests { Acceptable, Bounds, Locks, Request }
-import ./setups { Setup }
+import ../src/goals { Priority }
+import ../src/requests { Acceptable, Bounds, Locks, Request }
+import ../src/setups { Setup }
 
 // Every range lies within this many steps above the unit's origin.
 const top = 7

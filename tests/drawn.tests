@@ -2,7 +2,7 @@
 // by plain arithmetic, with none of the library's code.
 
 import random
-import ./setups { Setup }
+import ../src/setups { Setup }
 
 pub const setting_names: List<Text> = ["rate", "energy", "length"]
 

@@ -1,0 +1,33 @@
+// The setups, acceptable values and units that the tests of several modules use.
+
+import ../src/requests { Bounds }
+import ../src/setups { Setup }
+
+pub fn setup(rate: i32, energy: i32, length: i32) -> Setup { Setup { rate, energy, length } }
+
+pub fn at_least(lowest: Int) -> Bounds { Bounds { lowest } }
+pub fn at_most(highest: Int) -> Bounds { Bounds { highest } }
+pub fn between(lowest: Int, highest: Int) -> Bounds { Bounds { lowest, highest } }
+
+pub const sample_unit: Str = embed "../hosts/c/sample.unit"
+pub const motors: Str = embed "../hosts/c/motors.unit"
+
+pub fn motors_without(line: Str) -> Text { motors.replace(line, "") }
+
+// This one has just two ceilings.
+pub const plain_unit = """
+  rate 1..2000
+  energy 0..400
+  length 200..9000
+  average power: rate * energy <= 40_000
+  peak power: 2 * energy <= length
+  """
+
+// Steps are 1 Hz, 1 nJ and 1 fs.
+pub const fine_ranges = "rate 1000..2000000\nenergy 0..400000\nlength 190..20000\n"
+
+// Its floor and its ceiling meet along a curve, at length 10,526.
+pub const heat_unit = fine_ranges + """
+  floor: rate * energy >= 38_000_000_000
+  heat: rate * energy * length <= 400_000_000_000_000
+  """
