@@ -1,4 +1,6 @@
-import ./setups { Setup }
+import ../laser { Unit }
+import ../tests/asking { route }
+import ../tests/units { motors, plain_unit, setup }
 
 const ranges = "rate 1..2000\nenergy 0..400\nlength 190..20000\n"
 
@@ -60,6 +62,13 @@ test "no limit is dropped silently" {
   expect refusal(ranges + "# Power\rpower: rate < 5") == "4: lines have to end in LF or CR LF"
 }
 
+test "limits that contradict each other are refused" {
+  expect Unit.compile(plain_unit + "\nbright: rate * energy > 40_000") fails BadDescription {
+    line: 0,
+    message: "no setup satisfies all the limits",
+  }
+}
+
 test "a name can't have a comparison, which would be ignored" {
   line = each(
     "if length < 300: energy <= 20",
@@ -68,6 +77,18 @@ test "a name can't have a comparison, which would be ignored" {
   )
 
   expect refusal(ranges + line) == "4: a limit's name can't have `<` or `>`"
+}
+
+test "`#` starts a comment wherever it stands, and all else before a colon is only a name" {
+  unit = Unit.compile("""
+    {plain_unit}
+    #1: energy <= 20
+    // old: energy <= 20
+    if length ≤ 300: energy <= 20
+    if length = 300: energy <= 20
+    """)
+
+  expect unit.broken_limits(setup(1, 21, 5000)) == ["// old", "if length ≤ 300", "if length = 300"]
 }
 
 test "a comparison after the colon or in a comment is no part of the name" {
@@ -145,11 +166,32 @@ test "a parking value outside its range comes before the mistakes that follow bo
   expect refusal("length parks at 1\nrate 1..9\nenergy 1..9") == "0: length has no range"
 }
 
+test "a bad line on sweeping or parking is refused at that line" {
+  line = each(
+    "rate sweeps",
+    "energy parks at 5",
+    "length parks at 189",
+    "length parks at",
+    "length sweeps fast",
+    "power sweeps",
+  )
+
+  expect Unit.compile(motors + line) fails BadDescription { line: 13, .. }
+  expect Unit.compile("length parks at 20001\n{motors}") fails BadDescription { line: 1, .. }
+  expect Unit.compile("length parks at 20000\n{motors}") succeeds
+}
+
 test "a line with a colon is a limit, whatever its name says" {
   envelope = compile(ranges + "length sweeps: length <= 9000\nrate parks at 5: rate >= 5")
   expect envelope.sweeping.is_empty() and envelope.parking.is_empty()
   expect envelope.broken_by(Setup { rate: 4, energy: 0, length: 9001 })
     == ["length sweeps", "rate parks at 5"]
+}
+
+test "a limit named `length sweeps` leaves the length jumping" {
+  unit = "{motors}\nlength sweeps: length <= 9000\ngap: length < 300 or length > 400"
+  expect Unit.compile(unit).broken_limits(setup(1, 0, 9001)) == ["length sweeps"]
+  expect route(unit, setup(1000, 40, 500)) == "length 1000,40,500"
 }
 
 test "no bytes make the compiler panic" (bytes: List<u8>) {

@@ -1,7 +1,7 @@
 import random
-import ./descriptions
 import ../tests/drawn { pick }
 import ../tests/samples
+import ./descriptions
 
 type Steps = (i32, i32, i32)
 

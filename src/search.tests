@@ -1,9 +1,9 @@
 import random
-import ./descriptions
 import ../tests/drawn
+import ../tests/samples
+import ./descriptions
 import ./formulas { max_factor, max_triple_factor }
 import ./goals { Priority }
-import ../tests/samples
 
 fn setup(rate: i32, energy: i32, length: i32) -> Setup { Setup { rate, energy, length } }
 

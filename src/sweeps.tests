@@ -1,7 +1,7 @@
 import random
-import ./descriptions
 import ../tests/drawn { pick }
 import ../tests/samples
+import ./descriptions
 
 fn first_forbidden_rate(limits: Str, first: i32, last: i32) -> i32? {
   envelope = descriptions.compile("rate 5..2_000_000_000\nenergy 0..400\nlength 1..9\n{limits}")

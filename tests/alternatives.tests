@@ -3,11 +3,11 @@
 
 import random
 import ../laser { Effort, Unit }
-import ./drawn { pick }
 import ../src/goals { Priority }
 import ../src/requests { Acceptable, Bounds, Request }
-import ./samples
 import ../src/setups { Setting, Setup }
+import ./drawn { pick }
+import ./samples
 
 // A tenth of the default, so that there's plenty to spare.
 const effort = Effort { max_splits: 25_000 }

@@ -2,12 +2,12 @@
 
 import random
 import ../laser { Effort, Plan, Unit }
-import ./drawn { pick }
 import ../src/goals { Priority }
 import ../src/orders { Change }
 import ../src/requests { Locks, Request }
-import ./samples { Sample }
 import ../src/setups { Setting, Setup }
+import ./drawn { pick }
+import ./samples { Sample }
 
 // One request to one unit. `end` is allowed.
 data Model {

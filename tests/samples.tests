@@ -2,10 +2,10 @@
 // library's code.
 
 import random
-import ./drawn { Condition, pick, setting_names, value_of }
 import ../src/goals { Priority }
 import ../src/requests { Acceptable, Bounds, Locks, Request }
 import ../src/setups { Setup }
+import ./drawn { Condition, pick, setting_names, value_of }
 
 // Every range lies within this many steps above the unit's origin.
 const top = 7
