@@ -1,17 +1,10 @@
 import random
 import ./src/bindings { Direction }
-import ./src/requests { Acceptable, Locks }
+import ./src/requests { Locks }
 import ./src/setups { Setting }
-import ./tests/asking { ask, bindings_of, order_of, route }
+import ./tests/asking { route }
 import ./tests/samples
-import ./tests/units {
-  at_least, fine_ranges, heat_unit, motors, motors_without, plain_unit, sample_unit, setup,
-}
-
-test "a search that's cut short says so" {
-  (wanted, effort) = (setup(1000, 300, 250), Effort { max_splits: 2 })
-  expect ask(plain_unit, wanted, :rate_length_energy, effort: effort) fails :out_of_effort
-}
+import ./tests/units { motors, motors_without, plain_unit, sample_unit, setup }
 
 fn model_bindings(sample: samples.Sample, answer: Setup) -> List<Binding> {
   var expected = List<Binding>()
@@ -87,100 +80,6 @@ test "plans agree with the model" (seed: u32) {
     acceptable = sample.random_acceptable(edit rng)
     check_plan(sample, unit, current, Request { ..request, acceptable })
   }
-}
-
-test "a limit that rules a value out by itself isn't hidden by the long edges of others" {
-  unit = """
-    rate 1..2_000_000
-    energy 1..400_000
-    length 190..1_000_000
-    average power: rate * energy <= 40_000_000_000
-    pump: rate * energy + 20_000 * energy <= 42_000_000_000
-    chiller: rate * energy + 5000 * rate <= 45_000_000_000
-    stretcher: if length > 15_000 then energy >= 30 * length
-    """
-
-  plan = ask(unit, setup(1_000_000, 300_000, 500_000), :length_rate_energy)
-  expect plan.setup == setup(1_000_000, 40_000, 15_000)
-}
-
-test "a floor that has an `if` meets a ceiling as a plain one does" {
-  unit = """
-    rate 1..2_000_000
-    energy 1..400_000
-    length 190..20_000
-    hot: rate * energy + 1_000_000 * length <= 50_000_000_000
-    cold: if length > 300 then rate * energy >= 38_000_000_000
-    """
-
-  plan = ask(unit, setup(1_000_000, 39_000, 20_000), :length_rate_energy)
-  expect plan.setup == setup(1_000_000, 38_000, 12_000)
-}
-
-const heat_start = Setup { rate: 200_000, energy: 200_000, length: 250 }
-
-test "the heat unit gives its longest pulse at the wanted rate" {
-  plan = ask(heat_unit, setup(200_000, 200_000, 20_000), :length_rate_energy, heat_start)
-  expect plan.setup == setup(200_000, 190_005, 10_526)
-  expect bindings_of(plan) == ["rate up: heat", "energy up: heat", "length up: heat"]
-  expect order_of(plan) == "energy 200000,190005,250; length 200000,190005,10526"
-}
-
-test "the heat unit gives its longest pulse at the wanted energy" {
-  plan = ask(heat_unit, setup(200_000, 200_000, 20_000), :length_energy_rate, heat_start)
-  expect plan.setup == setup(190_005, 200_000, 10_526)
-  expect bindings_of(plan) == ["rate up: heat", "energy up: heat", "length up: heat"]
-  expect order_of(plan) == "rate 190005,200000,250; length 190005,200000,10526"
-}
-
-test "the heat unit gives its longest pulse at a high rate" {
-  plan = ask(heat_unit, setup(1_000_000, 40_000, 12_000), :length_rate_energy, heat_start)
-  expect plan.setup == setup(1_000_000, 38_001, 10_526)
-  expect bindings_of(plan) == ["energy up: heat", "length up: heat"]
-}
-
-test "nothing fits the heat unit if a longer pulse is locked" {
-  (wanted, locks) = (setup(200_000, 200_000, 20_000), Locks { length: true })
-  expect ask(heat_unit, wanted, :length_rate_energy, heat_start, locks) fails :nothing_fits
-}
-
-test "the heat unit gives its longest pulse when the ceiling is one of two alternatives" {
-  heat = each(
-    "if rate * energy * length > 400_000_000_000_000 then rate * energy <= 20_000_000_000",
-    "rate * energy * length <= 400_000_000_000_000 or rate * energy <= 20_000_000_000",
-    "rate * energy <= 20_000_000_000 or rate * energy * length <= 400_000_000_000_000",
-    "if rate * energy * length > 400_000_000_000_000 then rate * length <= 1_000_000_000",
-    "if rate * energy * length > 400_000_000_000_000 then 20 * energy <= length",
-  )
-
-  unit = fine_ranges + "floor: rate * energy >= 38_000_000_000\nheat: {heat}"
-  plan =
-    ask(unit, setup(200_000, 200_000, 20_000), :length_rate_energy, setup(200_000, 200_000, 250))
-  expect plan.setup == setup(200_000, 190_005, 10_526)
-  expect bindings_of(plan) == ["rate up: heat", "energy up: heat", "length up: heat"]
-  expect order_of(plan) == "energy 200000,190005,250; length 200000,190005,10526"
-}
-
-// Forbids the values of `rate * energy` from `low` to `high`, in watts, with either side first.
-fn band(low: Int, high: Int) -> Text {
-  below = "rate * energy < {low}_000_000_000"
-  above = "rate * energy > {high}_000_000_000"
-  each("{below} or {above}", "{above} or {below}")
-}
-
-test "a band that touches another, or a ceiling, is passed as if they were one" {
-  (limits, name) = if each(false, true) {
-    ("a: {band(10, 60)}\nb: {band(60, 300)}", "a")
-  } else {
-    ("power: rate * energy <= 60_000_000_000\nband: {band(10, 60)}", "band")
-  }
-
-  (from, wanted) = (setup(50_000, 100_000, 250), setup(400_000, 150_000, 250))
-  acceptable = Acceptable { energy: at_least(100_000) }
-  plan = ask(fine_ranges + limits, wanted, from: from, acceptable: acceptable)
-  expect plan.setup == setup(99_999, 100_001, 250)
-  expect bindings_of(plan) == ["rate up: {name}", "energy up: {name}"]
-  expect plan.order?.size == 2
 }
 
 test "the energy is parked while the rate sweeps through a resonance" {

@@ -1,43 +1,42 @@
 import random
+import ../laser { Effort }
+import ../tests/asking { ask, bindings_of, order_of, search_unit }
 import ../tests/drawn
 import ../tests/samples
-import ./descriptions
+import ../tests/units { heat_unit, plain_unit, setup }
 import ./formulas { max_factor, max_triple_factor }
 import ./goals { Priority }
-
-fn setup(rate: i32, energy: i32, length: i32) -> Setup { Setup { rate, energy, length } }
+import ./requests { Locks }
 
 const widest = "rate 1..2000000000\nenergy 1..2000000000\nlength 1..2000000000\n"
-
-// The few splits that this allows make each test a test of speed too.
-fn search(limits: Str, wanted: Setup, priority: Priority, max_splits: u32 = 2000) -> Outcome {
-  envelope = descriptions.compile(widest + limits)
-  nearest(envelope.limits, envelope.ranges, Goal { wanted, priority }, max_splits)
-}
 
 test "it finds what trying every setup finds" (seed: u32) {
   var rng = random.new(seed)
   sample = samples.random_sample(edit rng)
-  envelope = descriptions.compile(sample.description)
   for priority in Priority.all {
     wanted = sample.random_setup(edit rng)
     best = samples.model_nearest(sample.allowed, wanted, priority)
-    expect nearest(envelope.limits, envelope.ranges, Goal { wanted, priority }, 1000)
+    expect search_unit(sample.description, wanted, priority, 1000)
       == if best is some(expected) { :found(expected) } else { :nothing_fits }
   }
 }
 
 test "the setting that matters less gives way" {
   power = "power: rate * energy <= 40000"
-  expect search(power, setup(1000, 90, 5), :rate_energy_length) == :found(setup(1000, 40, 5))
-  expect search(power, setup(1000, 90, 5), :length_energy_rate) == :found(setup(444, 90, 5))
+  expect search_unit(widest + power, setup(1000, 90, 5), :rate_energy_length)
+    == :found(setup(1000, 40, 5))
+  expect search_unit(widest + power, setup(1000, 90, 5), :length_energy_rate)
+    == :found(setup(444, 90, 5))
 }
 
 test "a tie goes to the settings that matter less, and then to the lower value" {
   band = "band: rate <= 40 or rate >= 50\n"
-  expect search(band, setup(45, 9, 9), :rate_energy_length) == :found(setup(40, 9, 9))
-  expect search(band + "low: if rate < 45 then length < 9", setup(45, 9, 9), :rate_energy_length)
-    == :found(setup(50, 9, 9))
+  expect search_unit(widest + band, setup(45, 9, 9), :rate_energy_length) == :found(setup(40, 9, 9))
+  expect search_unit(
+    widest + band + "low: if rate < 45 then length < 9",
+    setup(45, 9, 9),
+    :rate_energy_length,
+  ) == :found(setup(50, 9, 9))
 }
 
 test "a tie in all three settings goes to the lower value of the one that matters most" {
@@ -50,24 +49,30 @@ test "a tie in all three settings goes to the lower value of the one that matter
     """
 
   priority = each(Priority.all)
-  outcome = search(limits, setup(45, 45, 45), priority)
+  outcome = search_unit(widest + limits, setup(45, 45, 45), priority)
   expect outcome is :found(best)
     and priority.name.split('_').map(name => drawn.value_of(best, name)) == [40, 50, 50]
 }
 
 test "the widest ranges take few splits" {
   most = setup(i32.max_value(), i32.max_value(), i32.max_value())
-  expect search("a: rate * energy * length <= 1000000000000000000", most, :energy_rate_length)
-    == :found(setup(500_000_000, 2_000_000_000, 1))
+  expect search_unit(
+    widest + "a: rate * energy * length <= 1000000000000000000",
+    most,
+    :energy_rate_length,
+  ) == :found(setup(500_000_000, 2_000_000_000, 1))
 
-  expect search("a: rate + energy + length <= 1000000000", most, :length_rate_energy)
+  expect search_unit(widest + "a: rate + energy + length <= 1000000000", most, :length_rate_energy)
     == :found(setup(1, 1, 999_999_998))
 
-  expect search("a: 1000000000 * rate + energy + length <= 9000000001", most, :rate_length_energy)
-    == :found(setup(8, 1, 1_000_000_000))
+  expect search_unit(
+    widest + "a: 1000000000 * rate + energy + length <= 9000000001",
+    most,
+    :rate_length_energy,
+  ) == :found(setup(8, 1, 1_000_000_000))
 
-  expect search(
-    "a: rate <= energy\nb: energy <= length\nc: length <= 77777",
+  expect search_unit(
+    widest + "a: rate <= energy\nb: energy <= length\nc: length <= 77777",
     most,
     :rate_energy_length,
   ) == :found(setup(77777, 77777, 77777))
@@ -75,18 +80,40 @@ test "the widest ranges take few splits" {
 
 test "a limit with a long edge doesn't hide the two that conflict" {
   limits = "edge: rate * energy <= 1000000000000\nlow: length < 777777\nhigh: length > 999999"
-  expect search(limits, setup(9_000_000, 9_000_000, 5), :rate_energy_length) == :nothing_fits
+  expect search_unit(widest + limits, setup(9_000_000, 9_000_000, 5), :rate_energy_length)
+    == :nothing_fits
+}
+
+test "a limit that rules a value out by itself isn't hidden by the long edges of others" {
+  unit = """
+    rate 1..2_000_000
+    energy 1..400_000
+    length 190..1_000_000
+    average power: rate * energy <= 40_000_000_000
+    pump: rate * energy + 20_000 * energy <= 42_000_000_000
+    chiller: rate * energy + 5000 * rate <= 45_000_000_000
+    stretcher: if length > 15_000 then energy >= 30 * length
+    """
+
+  plan = ask(unit, setup(1_000_000, 300_000, 500_000), :length_rate_energy)
+  expect plan.setup == setup(1_000_000, 40_000, 15_000)
 }
 
 test "two limits that meet along a curve take few splits" {
   wanted = setup(1_000_000, 1_000_000, 2_000_000_000)
   product =
     "cold: rate * energy >= 1000000000000\nhot: rate * energy + 1000 * length <= 1500000000000"
-  expect search(product, wanted, :length_rate_energy)
+  expect search_unit(widest + product, wanted, :length_rate_energy)
     == :found(setup(1_000_000, 1_000_000, 500_000_000))
 
   sum = "low: rate + energy >= 9000000\nhigh: 2 * rate + 2 * energy + length <= 20000000"
-  expect search(sum, wanted, :length_rate_energy) == :found(setup(1_000_000, 8_000_000, 2_000_000))
+  expect search_unit(widest + sum, wanted, :length_rate_energy)
+    == :found(setup(1_000_000, 8_000_000, 2_000_000))
+}
+
+test "a search that's cut short says so" {
+  (wanted, effort) = (setup(1000, 300, 250), Effort { max_splits: 2 })
+  expect ask(plain_unit, wanted, :rate_length_energy, effort: effort) fails :out_of_effort
 }
 
 test "it gives up when the limits amount to factoring a large number" {
@@ -95,7 +122,7 @@ test "it gives up when the limits amount to factoring a large number" {
     high: rate * energy <= 999999937 * 999999929
     """
 
-  expect search(limits, setup(1, 1, 1), :rate_energy_length) == :gave_up
+  expect search_unit(widest + limits, setup(1, 1, 1), :rate_energy_length) == :gave_up
 }
 
 // With this much to spare, a search that's far slower on some other unit still has effort enough.
@@ -134,7 +161,7 @@ test "ceilings and bands take few splits at the widest ranges, in any order" (se
   priority = drawn.pick(edit rng, Priority.all)
 
   // The lowest setup is always allowed. That what's found is the nearest is proved.
-  expect search(lines.join("\n"), wanted, priority, few_splits) is :found(_)
+  expect search_unit(widest + lines.join("\n"), wanted, priority, few_splits) is :found(_)
 }
 
 test "the thresholds of several premises don't multiply the splits" {
@@ -146,8 +173,12 @@ test "the thresholds of several premises don't multiply the splits" {
     """
 
   // The thresholds cut the rate's range in four, and `b` takes about 70 splits in each part.
-  expect search(limits, setup(56_947_920, 998_033_058, 71_824), :length_energy_rate, 300)
-    == :found(setup(2_530_748, 1_326_310, 71_824))
+  expect search_unit(
+    widest + limits,
+    setup(56_947_920, 998_033_058, 71_824),
+    :length_energy_rate,
+    300,
+  ) == :found(setup(2_530_748, 1_326_310, 71_824))
 }
 
 test "a table takes fewer splits than it has rows" {
@@ -155,8 +186,12 @@ test "a table takes fewer splits than it has rows" {
     "{i}: if rate > {9000 * (i + 1)} then energy <= {400_000 / (i + 1)} + 10 * length"
   })
 
-  expect search(rows.join("\n"), setup(4_000_000, 380_000, 100), :rate_length_energy, 200)
-    == :found(setup(4_000_000, 2000, 100))
+  expect search_unit(
+    widest + rows.join("\n"),
+    setup(4_000_000, 380_000, 100),
+    :rate_length_energy,
+    200,
+  ) == :found(setup(4_000_000, 2000, 100))
 }
 
 test "among many floors and ceilings, the two that meet are soon found" {
@@ -165,8 +200,25 @@ test "among many floors and ceilings, the two that meet are soon found" {
     cold {i}: rate * energy >= {499_999 - i}
     """)
 
-  expect search(rows.join("\n"), setup(2_000_000, 400_000, 20_000), :length_energy_rate, 200)
-    == :found(setup(1, 499_999, 10_200))
+  expect search_unit(
+    widest + rows.join("\n"),
+    setup(2_000_000, 400_000, 20_000),
+    :length_energy_rate,
+    200,
+  ) == :found(setup(1, 499_999, 10_200))
+}
+
+test "a floor that has an `if` meets a ceiling as a plain one does" {
+  unit = """
+    rate 1..2_000_000
+    energy 1..400_000
+    length 190..20_000
+    hot: rate * energy + 1_000_000 * length <= 50_000_000_000
+    cold: if length > 300 then rate * energy >= 38_000_000_000
+    """
+
+  plan = ask(unit, setup(1_000_000, 39_000, 20_000), :length_rate_energy)
+  expect plan.setup == setup(1_000_000, 38_000, 12_000)
 }
 
 // Writes a limit that applies at least wherever a setting is over `threshold`.
@@ -202,37 +254,52 @@ test "a floor and a ceiling meet in few splits, whatever conditions they have" (
     .changed(priority.second, i32(values[2]))
     .changed(priority.third, i32(values[3]))
 
-  expect search(limits, wanted, priority, few_splits) is :found(best)
+  expect search_unit(widest + limits, wanted, priority, few_splits) is :found(best)
     and drawn.value_of(best, first) == most
 }
 
-fn search_heat_unit(wanted: Setup, priority: Priority, max_splits: u32) -> Outcome {
-  envelope = descriptions.compile("""
-    rate 1000..2000000
-    energy 0..400000
-    length 190..20000
-    floor: rate * energy >= 38_000_000_000
-    heat: rate * energy * length <= 400_000_000_000_000
-    """)
+const heat_start = Setup { rate: 200_000, energy: 200_000, length: 250 }
 
-  nearest(envelope.limits, envelope.ranges, Goal { wanted, priority }, max_splits)
+test "the heat unit gives its longest pulse at the wanted rate" {
+  plan = ask(heat_unit, setup(200_000, 200_000, 20_000), :length_rate_energy, heat_start)
+  expect plan.setup == setup(200_000, 190_005, 10_526)
+  expect bindings_of(plan) == ["rate up: heat", "energy up: heat", "length up: heat"]
+  expect order_of(plan) == "energy 200000,190005,250; length 200000,190005,10526"
+}
+
+test "the heat unit gives its longest pulse at the wanted energy" {
+  plan = ask(heat_unit, setup(200_000, 200_000, 20_000), :length_energy_rate, heat_start)
+  expect plan.setup == setup(190_005, 200_000, 10_526)
+  expect bindings_of(plan) == ["rate up: heat", "energy up: heat", "length up: heat"]
+  expect order_of(plan) == "rate 190005,200000,250; length 190005,200000,10526"
+}
+
+test "the heat unit gives its longest pulse at a high rate" {
+  plan = ask(heat_unit, setup(1_000_000, 40_000, 12_000), :length_rate_energy, heat_start)
+  expect plan.setup == setup(1_000_000, 38_001, 10_526)
+  expect bindings_of(plan) == ["energy up: heat", "length up: heat"]
+}
+
+test "nothing fits the heat unit if a longer pulse is locked" {
+  (wanted, locks) = (setup(200_000, 200_000, 20_000), Locks { length: true })
+  expect ask(heat_unit, wanted, :length_rate_energy, heat_start, locks) fails :nothing_fits
 }
 
 test "any request on the heat unit takes few splits, under every priority" (seed: u32) {
   var rng = random.new(seed)
   wanted = setup(i32(rng.below(2_100_000)), i32(rng.below(420_000)), i32(rng.below(21_000)))
   for priority in Priority.all {
-    expect search_heat_unit(wanted, priority, few_splits) is :found(best)
+    expect search_unit(heat_unit, wanted, priority, few_splits) is :found(best)
       and (priority.first != :length or best.length == wanted.length.clamp(190, 10_526))
   }
 }
 
 // These take 78 and 89 splits with no multiplied sums, and about 100 if those guide the cuts.
 test "multiplied sums cost a request no splits" {
-  expect search_heat_unit(setup(1_415_690, 400_000, 15_539), :energy_length_rate, 78)
+  expect search_unit(heat_unit, setup(1_415_690, 400_000, 15_539), :energy_length_rate, 78)
     == :found(setup(95_002, 400_000, 10_526))
 
-  expect search_heat_unit(setup(1_829_367, 5074, 20_000), :rate_length_energy, 89)
+  expect search_unit(heat_unit, setup(1_829_367, 5074, 20_000), :rate_length_energy, 89)
     == :found(setup(1_829_367, 20_773, 10_525))
 }
 
@@ -266,19 +333,18 @@ test "a floor on any two settings meets a ceiling on all three in few splits" (s
   hot = scaled(edit rng, "rate * energy * length", "<=", (floor + y) * most)
   var lines = [cold, hot].map(limit => conditional(edit rng, limit, c, rng.below(most)))
   rng.shuffle(edit lines)
-  envelope = descriptions.compile("""
+  unit = """
     {a} 1..2000000000
     {b} 1..{y}
     {c} {least}..2000000000
     one: {lines[0]}
     other: {lines[1]}
-    """)
+    """
 
   wanted = random_setup(edit rng)
   reach = drawn.value_of(wanted, c).clamp(least, most)
   for priority in Priority.all {
-    outcome = nearest(envelope.limits, envelope.ranges, Goal { wanted, priority }, few_splits)
-    expect outcome is :found(best)
+    expect search_unit(unit, wanted, priority, few_splits) is :found(best)
       and (priority.first.name != c or drawn.value_of(best, c) == reach)
   }
 }

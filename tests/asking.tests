@@ -1,8 +1,10 @@
-// Asks the library for a plan, and shows the plan's parts as text.
+// Asks the library for a plan or a search, and shows the plan's parts as text.
 
 import ../laser { Effort, Plan, Unit }
-import ../src/goals { Priority }
+import ../src/descriptions
+import ../src/goals { Goal, Priority }
 import ../src/requests { Acceptable, Locks, Request }
+import ../src/search { Outcome }
 import ../src/setups { Setup }
 
 pub const usual_start = Setup { rate: 1000, energy: 40, length: 250 }
@@ -18,6 +20,18 @@ pub fn ask(
   effort: Effort = Effort {},
 ) -> Plan {
   Unit.compile(description).plan(from, Request { wanted, priority, locks, acceptable }, effort)
+}
+
+// Only searches, with no locks or acceptable values. The few splits that this allows make each test
+// a test of speed too.
+pub fn search_unit(
+  description: Str,
+  wanted: Setup,
+  priority: Priority,
+  max_splits: u32 = 2000,
+) -> Outcome {
+  envelope = descriptions.compile(description)
+  search.nearest(envelope.limits, envelope.ranges, Goal { wanted, priority }, max_splits)
 }
 
 pub fn bindings_of(plan: Plan) -> List<Text> {
