@@ -1,104 +1,157 @@
 import random
+import ../laser { Effort }
+import ../tests/asking { route }
 import ../tests/drawn { pick }
 import ../tests/samples
+import ../tests/units { motors, motors_without, sample_unit, setup, waiting_staircase }
 import ./descriptions
 
-type Steps = (i32, i32, i32)
+const ranges = "rate 1..2000\nenergy 0..400\nlength 1..9000\n"
+const power = ranges + "power: rate * energy <= 40000\npeak: 2 * energy <= length\n"
+const window = ranges + "hot: rate * energy <= 4000\ncold: rate * energy >= 2000\n"
 
-fn setup(steps: Steps) -> Setup { Setup { rate: steps.0, energy: steps.1, length: steps.2 } }
-
-// Returns the setup after each change.
-fn stops(
-  limits: Str,
-  start: Steps,
-  end: Steps,
-  locks: Locks = Locks {},
-  max_changes: Int = 100,
-) -> List<Steps>? {
-  envelope = descriptions.compile("rate 1..2000\nenergy 0..400\nlength 1..9000\n{limits}")
-  trip = Trip { start: setup(start), end: setup(end), locks }
-  changes = try find(envelope, trip, max_changes)
-  changes.map(change => (change.setup.rate, change.setup.energy, change.setup.length))
-}
-
-const power = "power: rate * energy <= 40000\npeak: 2 * energy <= length"
-const window = "hot: rate * energy <= 4000\ncold: rate * energy >= 2000"
+// Changing each setting once.
 
 test "a laser that's already there needs no changes" {
-  expect stops(power, (5, 5, 50), (5, 5, 50), max_changes: 0) == some([])
+  expect route(power, setup(5, 5, 50), from: setup(5, 5, 50), effort: Effort { max_changes: 0 })
+    == ""
 }
 
 test "room is made before it's used" {
-  expect stops(power, (1000, 40, 200), (100, 400, 800))
-    == some([(100, 40, 200), (100, 40, 800), (100, 400, 800)])
+  expect route(power, setup(100, 400, 800), from: setup(1000, 40, 200))
+    == "rate 100,40,200; length 100,40,800; energy 100,400,800"
 
-  expect stops(power, (100, 400, 800), (1000, 40, 200))
-    == some([(100, 40, 800), (100, 40, 200), (1000, 40, 200)])
-}
-
-test "a narrow window is crossed by a staircase" {
-  expect stops(window, (400, 10, 1), (100, 40, 1))
-    == some([(200, 10, 1), (200, 20, 1), (100, 20, 1), (100, 40, 1)])
-}
-
-test "a locked setting never stops on the way" {
-  expect stops(window, (400, 10, 1), (100, 40, 1), Locks { rate: true }) is none
-  expect stops(window, (400, 10, 1), (100, 40, 1), Locks { length: true }) is not none
-}
-
-test "an order is never longer than the caller allows" {
-  expect stops(window, (400, 10, 1), (100, 40, 1), max_changes: 4) is not none
-  expect stops(window, (400, 10, 1), (100, 40, 1), max_changes: 3) is none
+  expect route(power, setup(1000, 40, 200), from: setup(100, 400, 800))
+    == "energy 100,40,800; length 100,40,200; rate 1000,40,200"
 }
 
 test "a change may jump over a forbidden band" {
-  expect stops("band: rate < 40 or rate > 50", (30, 1, 1), (60, 1, 1)) == some([(60, 1, 1)])
-}
-
-test "a setting that sweeps only crosses a band where it's open" {
-  band = "rate sweeps\nband: if energy > 10 then rate < 40 or rate > 50"
-  expect stops(band, (30, 20, 1), (60, 20, 1)) is none
-  expect stops(band, (30, 20, 1), (60, 10, 1)) == some([(30, 10, 1), (60, 10, 1)])
-  expect stops(band, (60, 10, 1), (30, 20, 1)) == some([(30, 10, 1), (30, 20, 1)])
-  expect stops(band, (30, 20, 1), (60, 20, 1), Locks { rate: true }) is none
-}
-
-test "a sweep's first value doesn't have to be allowed, but the next one does" {
-  band = "rate sweeps\nband: rate < 40 or rate > 50"
-  expect stops(band, (50, 1, 1), (60, 1, 1)) == some([(60, 1, 1)])
-  expect stops(band, (49, 1, 1), (60, 1, 1)) is none
-  expect stops(band, (0, 1, 1), (5, 1, 1)) == some([(5, 1, 1)])
-  expect stops(band, (each(-1, i32.min_value()), 1, 1), (5, 1, 1)) is none
-}
-
-test "sweeps make a staircase too, and a locked one never stops on the way" {
-  envelope = descriptions.compile(
-    "rate 1..2000\nenergy 0..400\nlength 1..9\nrate sweeps\nenergy sweeps\n{window}"
-  )
-
-  trip = Trip { start: setup((400, 10, 1)), end: setup((100, 40, 1)), locks: Locks {} }
-  expect find(envelope, trip, 100)?.size == 4
-  expect find(envelope, Trip { ..trip, locks: Locks { rate: true } }, 100) is none
+  unit = ranges + "band: rate < 40 or rate > 50"
+  expect route(unit, setup(60, 1, 1), from: setup(30, 1, 1)) == "rate 60,1,1"
 }
 
 test "there's no order if it would take a detour" {
-  limits = "a: if rate > 50 then length > 50\nb: if length > 50 and energy > 9 then rate > 50"
-  expect stops(limits, (50, 9, 50), (51, 9, 51)) is not none
-  expect stops(limits, (50, 10, 50), (51, 10, 51)) is none
+  unit =
+    ranges + "a: if rate > 50 then length > 50\nb: if length > 50 and energy > 9 then rate > 50"
+  expect route(unit, setup(51, 9, 51), from: setup(50, 9, 50)) == "length 50,9,51; rate 51,9,51"
+  expect route(unit, setup(51, 10, 51), from: setup(50, 10, 50)) == "in the way: a, b"
 }
 
 test "from a forbidden setup, the first change has to reach an allowed one" {
-  expect stops(power, (1000, 300, 900), (900, 40, 900)) == some([(1000, 40, 900), (900, 40, 900)])
-  expect stops(power, (i32.min_value(), 5, 50), (5, 5, 50)) == some([(5, 5, 50)])
-  expect stops(power, (0, 0, 0), (5, 5, 50)) is none
+  expect route(power, setup(900, 40, 900), from: setup(1000, 300, 900))
+    == "energy 1000,40,900; rate 900,40,900"
+
+  expect route(power, setup(5, 5, 50), from: setup(i32.min_value(), 5, 50)) == "rate 5,5,50"
+  expect route(power, setup(5, 5, 50), from: setup(0, 0, 0)) == "in the way: rate, length, peak"
 }
 
 test "a direct order takes no more changes than there are settings to change" {
-  envelope = descriptions.compile("rate 1..2000000000\nenergy 0..400\nlength 1..9000\n{power}")
-  trip = Trip { start: setup((1, 400, 800)), end: setup((2_000_000_000, 0, 1)), locks: Locks {} }
-  expect find(envelope, trip, 3)?.size == 3
-  expect find(envelope, trip, 2) is none
+  unit = power.replace("rate 1..2000", "rate 1..2000000000")
+  (from, wanted) = (setup(1, 400, 800), setup(2_000_000_000, 0, 1))
+  expect route(unit, wanted, from, effort: Effort { max_changes: 3 })
+    == "energy 1,0,800; rate 2000000000,0,800; length 2000000000,0,1"
+
+  expect route(unit, wanted, from, effort: Effort { max_changes: 2 }) == "in the way: "
 }
+
+// Settings that sweep.
+
+test "a setting that sweeps only crosses a band where it's open" {
+  unit = ranges + "rate sweeps\nband: if energy > 10 then rate < 40 or rate > 50"
+  expect route(unit, setup(60, 10, 1), from: setup(30, 20, 1)) == "energy 30,10,1; rate 60,10,1"
+  expect route(unit, setup(30, 20, 1), from: setup(60, 10, 1)) == "rate 30,10,1; energy 30,20,1"
+
+  locks = Locks { rate: each(false, true) }
+  expect route(unit, setup(60, 20, 1), from: setup(30, 20, 1), locks: locks) == "in the way: band"
+}
+
+test "a sweep's first value doesn't have to be allowed, but the next one does" {
+  unit = ranges + "rate sweeps\nband: rate < 40 or rate > 50"
+  expect route(unit, setup(60, 1, 1), from: setup(50, 1, 1)) == "rate 60,1,1"
+  expect route(unit, setup(60, 1, 1), from: setup(49, 1, 1)) == "in the way: band"
+  expect route(unit, setup(5, 1, 1), from: setup(0, 1, 1)) == "rate 5,1,1"
+  expect route(unit, setup(5, 1, 1), from: setup(each(-1, i32.min_value()), 1, 1))
+    == "in the way: rate"
+}
+
+test "a sweep may start at a forbidden setup, but can't pass through another" {
+  (unit, rate, expected) = each(
+    ("{motors}", 430, "rate 500,40,250"),
+    ("{motors}", 420, "in the way: resonance"),
+    (
+      motors_without("energy sweeps"),
+      420,
+      "park energy 420,0,250; rate 500,0,250; energy 500,40,250",
+    ),
+  )
+
+  expect route(unit, setup(500, 40, 250), setup(i32(rate), 40, 250)) == expected
+}
+
+test "a sweep can't turn the energy down from several steps over a limit" {
+  expect route(motors, setup(1000, 10, 250), setup(1000, 45, 250)) == "in the way: average power"
+}
+
+test "a sweep over two billion values is checked exactly, with no effort" {
+  unit = """
+    rate sweeps
+    rate 0..2_000_000_000
+    energy 0..400
+    length 190..20000
+    notch: rate < 1_234_567_890 or rate > 1_234_567_890
+    """
+
+  (rate, expected) =
+    each((1_234_567_889, "rate 1234567889,40,250"), (2_000_000_000, "in the way: notch"))
+  expect route(unit, setup(i32(rate), 40, 250), setup(0, 40, 250), effort: Effort { max_splits: 0 })
+    == expected
+}
+
+// Staircases.
+
+// The window's two ends, and the staircase between them.
+const low_energy = Setup { rate: 400, energy: 10, length: 1 }
+const high_energy = Setup { rate: 100, energy: 40, length: 1 }
+const staircase = "rate 200,10,1; energy 200,20,1; rate 100,20,1; energy 100,40,1"
+
+test "a narrow window is crossed by a staircase" {
+  expect route(window, high_energy, low_energy) == staircase
+}
+
+test "a locked setting never stops on the way" {
+  expect route(window, high_energy, low_energy, Locks { rate: true }) == "in the way: hot, cold"
+  expect route(window, high_energy, low_energy, Locks { length: true }) == staircase
+}
+
+test "an order is never longer than the caller allows" {
+  expect route(window, high_energy, low_energy, effort: Effort { max_changes: 4 }) == staircase
+  expect route(window, high_energy, low_energy, effort: Effort { max_changes: 3 })
+    == "in the way: hot, cold"
+}
+
+test "sweeps make a staircase too, and a locked one never stops on the way" {
+  unit = window + "rate sweeps\nenergy sweeps"
+  expect route(unit, high_energy, low_energy) == staircase
+  expect route(unit, high_energy, low_energy, Locks { rate: true }) == "in the way: hot, cold"
+}
+
+test "a staircase may need all three settings" {
+  unit = ranges + "a: rate <= energy + 1\nb: energy <= length\nc: length <= rate"
+  expect route(unit, setup(3, 3, 3), from: setup(1, 1, 1))
+    == "rate 2,1,1; length 2,1,2; energy 2,2,2; rate 3,2,2; length 3,2,3; energy 3,3,3"
+}
+
+test "one setting waits while the other two make a staircase" {
+  unit = "{sample_unit}\nfloor: rate * energy >= 30_000"
+  (from, wanted) = (setup(600, 50, 1000), setup(1900, 20, 250))
+  locks = Locks { length: each(false, true) }
+  expect route(unit, wanted, from, locks, Effort { max_changes: each(1000, 10) })
+    == waiting_staircase
+  expect route(unit, wanted, from, locks, Effort { max_changes: 9 })
+    == "in the way: average power, compressor, floor"
+}
+
+// Drawn units.
 
 // Lists the allowed setups that one change of a setting may lead to, with the furthest first.
 fn moves(allowed: Set<Setup>, trip: Trip, from: Setup, setting: Setting) -> List<Setup> {
@@ -200,7 +253,7 @@ fn random_window(edit rng: random.Rng) -> Window {
     for y in 1..=30 {
       if not floor <= calculate(operator, x, y) <= ceiling { continue }
 
-      inside = setup((1, 1, 1)).changed(a, i32(x)).changed(b, i32(y))
+      inside = setup(1, 1, 1).changed(a, i32(x)).changed(b, i32(y))
       allowed.extend([inside, inside.changed(free, 2)])
     }
   }
@@ -266,10 +319,4 @@ test "a drawn window is crossed if its settings can take turns while the third w
       expect find(envelope, trip, count - 1) is none
     }
   }
-}
-
-test "a staircase may need all three settings" {
-  limits = "a: rate <= energy + 1\nb: energy <= length\nc: length <= rate"
-  expect stops(limits, (1, 1, 1), (3, 3, 3))
-    == some([(2, 1, 1), (2, 1, 2), (2, 2, 2), (3, 2, 2), (3, 2, 3), (3, 3, 3)])
 }

@@ -31,3 +31,8 @@ pub const heat_unit = fine_ranges + """
   floor: rate * energy >= 38_000_000_000
   heat: rate * energy * length <= 400_000_000_000_000
   """
+
+// The order from 600,50,1000 on the sample unit, if `rate * energy` has a floor of 30,000.
+pub const waiting_staircase = "rate 800,50,1000; energy 800,38,1000; rate 1052,38,1000; "
+  + "energy 1052,29,1000; rate 1379,29,1000; energy 1379,22,1000; rate 1818,22,1000; "
+  + "energy 1818,20,1000; rate 1900,20,1000; length 1900,20,250"
