@@ -1,9 +1,15 @@
+// Compares whole plans for drawn units with slow models. Each subject's examples are in src/,
+// beside its module.
+
 import random
 import ./src/bindings { Direction }
+import ./src/goals { Priority }
 import ./src/setups { Setting }
-import ./tests/samples
+import ./tests/drawn { pick }
+import ./tests/samples { Sample }
+import ./tests/trips { Model, random_locks }
 
-fn model_bindings(sample: samples.Sample, answer: Setup) -> List<Binding> {
+fn model_bindings(sample: Sample, answer: Setup) -> List<Binding> {
   var expected = List<Binding>()
   for setting in [Setting.rate, :energy, :length] {
     for (direction, step) in [(Direction.down, -1), (Direction.up, 1)] {
@@ -16,39 +22,19 @@ fn model_bindings(sample: samples.Sample, answer: Setup) -> List<Binding> {
   expected
 }
 
-// Says whether changing each setting just once can lead from one setup to the other.
-fn has_direct_order(allowed: [Setup], from: Setup, to: Setup) -> Bool {
-  from == to or Setting.all.any(setting => {
-    next = from.changed(setting, to.get(setting))
-    next != from and allowed.has(next) and has_direct_order(allowed, next, to)
-  })
-}
-
-fn check_order(sample: samples.Sample, current: Setup, request: Request, plan: Plan) {
-  if has_direct_order(sample.allowed, current, plan.setup) {
-    expect plan.order?.size == Setting.all.count(one => current.get(one) != plan.setup.get(one))
-  }
-
-  changes = plan.order else return
-  var before = current
-  for change in changes {
-    setting = change.setting
-    (from, to, end) = (before.get(setting), change.setup.get(setting), plan.setup.get(setting))
-    expect sample.allowed.has(change.setup) and change.setup == before.changed(setting, to)
-    expect from < to <= end or end <= to < from
-    if request.locks.has(setting) { expect to == request.wanted.get(setting) }
-    before = change.setup
-  }
-
-  expect before == plan.setup
-}
-
-fn check_plan(sample: samples.Sample, unit: Unit, current: Setup, request: Request) {
+fn check_plan(sample: Sample, unit: Unit, current: Setup, request: Request) {
   if sample.model_answer(request) is some(best) {
     plan = unit.plan(current, request, Effort {})
     expect plan.setup == best
     expect plan.bindings == model_bindings(sample, best)
-    check_order(sample, current, request, plan)
+    model = Model {
+      allowed: Set.of(sample.allowed),
+      start: current,
+      end: best,
+      locks: request.locks,
+    }
+
+    model.check(sample, plan, Effort {})
   } else {
     expect unit.plan(current, request, Effort {}) fails :nothing_fits
   }
@@ -77,4 +63,90 @@ test "plans agree with the model" (seed: u32) {
     acceptable = sample.random_acceptable(edit rng)
     check_plan(sample, unit, current, Request { ..request, acceptable })
   }
+}
+
+// Adds the lines on how the model's settings move.
+fn description_of(sample: Sample, model: Model) -> Text {
+  sweeps = model.sweeping.map(setting => "{setting.name} sweeps\n")
+  parks = model.parking.map((setting, steps) => "{setting.name} parks at {steps}\n")
+  parks.join("") + sample.description + sweeps.join("")
+}
+
+// Prefers a request that changing each setting once can't meet, since few others park.
+fn random_model(edit rng: random.Rng, sample: Sample) -> Model {
+  for _ in 0..pick(edit rng, [0, 30, 30, 30]) {
+    model = any_model(edit rng, sample)
+    if model.first_stops() is not none and sample.allowed.has(model.start) { return model }
+  }
+
+  any_model(edit rng, sample)
+}
+
+fn any_model(edit rng: random.Rng, sample: Sample) -> Model {
+  parked = Setting.all.filter(_ => rng.below(8) > 0)
+  is_anywhere = rng.below(2) == 0
+  Model {
+    allowed: Set.of(sample.allowed),
+    sweeping: Setting.all.filter(_ => rng.below(4) > 0),
+    parking: Map.of(parked, setting => (setting, random_place(edit rng, sample, setting))),
+    start: if is_anywhere { sample.random_setup(edit rng) } else { pick(edit rng, sample.allowed) },
+    end: pick(edit rng, sample.allowed),
+    locks: random_locks(edit rng),
+  }
+}
+
+// This is usually at one end of the range, where it's most likely to be out of the way.
+fn random_place(edit rng: random.Rng, sample: Sample, setting: Setting) -> i32 {
+  values = sample.allowed.map(setup => setup.get(setting)).sorted()
+  values[pick(edit rng, [0, 0, values.size - 1, values.size - 1, rng.below(values.size)])]
+}
+
+test "orders that sweep and park agree with the model" (seed: u32) {
+  var rng = random.new(seed)
+  sample = if rng.below(3) == 0 {
+    samples.random_sample(edit rng)
+  } else {
+    samples.random_maze(edit rng)
+  }
+
+  if sample.allowed.is_empty() { return }
+
+  for _ in 0..10 {
+    model = random_model(edit rng, sample)
+    request = Request {
+      wanted: model.end,
+      priority: pick(edit rng, Priority.all),
+      locks: model.locks,
+      // The end is allowed, so it's the answer whatever these are, and they mustn't affect the way.
+      acceptable: sample.random_acceptable(edit rng),
+    }
+
+    effort = Effort {
+      max_splits: pick(edit rng, [u32(0), 1000, 1000]),
+      max_changes: if rng.below(3) == 0 { u32(rng.below(7)) } else { u32.max_value() },
+    }
+
+    plan = Unit.compile(description_of(sample, model)).plan(model.start, request, effort)
+    model.check(sample, plan, effort)
+  }
+}
+
+test "sweeping and parking change no answer, binding or refusal" (seed: u32) {
+  var rng = random.new(seed)
+  sample = samples.random_sample(edit rng)
+  if sample.allowed.is_empty() { return }
+
+  model = random_model(edit rng, sample)
+  (plain, moving) = (Unit.compile(sample.description), Unit.compile(description_of(sample, model)))
+  for _ in 0..5 {
+    request = sample.random_request(edit rng)
+    effort = Effort { max_splits: pick(edit rng, [u32(1), 1000]) }
+    expect answer(moving, model.start, request, effort)
+      == answer(plain, model.start, request, effort)
+  }
+}
+
+fn answer(unit: Unit, current: Setup, request: Request, effort: Effort) -> Text {
+  plan = unit.plan(current, request, effort) catch refusal { return "{refusal}" }
+  "{plan.setup} {plan.bindings}"
 }

@@ -3,6 +3,7 @@ import ../laser { Effort }
 import ../tests/asking { route }
 import ../tests/drawn { pick }
 import ../tests/samples
+import ../tests/trips { Model, random_locks }
 import ../tests/units { motors, motors_without, sample_unit, setup, waiting_staircase }
 import ./descriptions
 
@@ -153,66 +154,24 @@ test "one setting waits while the other two make a staircase" {
 
 // Drawn units.
 
-// Lists the allowed setups that one change of a setting may lead to, with the furthest first.
-fn moves(allowed: Set<Setup>, trip: Trip, from: Setup, setting: Setting) -> List<Setup> {
-  is_locked = [trip.locks.rate, trip.locks.energy, trip.locks.length][Int(setting)]
-  var found = List<Setup>(), steps = trip.end.get(setting)
-  while steps != from.get(setting) {
-    if allowed.has(from.changed(setting, steps)) { found.push(from.changed(setting, steps)) }
-    if is_locked { break }
-    steps += if steps < from.get(setting) { 1 } else { -1 }
+fn random_model(edit rng: random.Rng, allowed: [Setup]) -> Model {
+  locks = random_locks(edit rng)
+  Model {
+    allowed: Set.of(allowed),
+    start: pick(edit rng, allowed),
+    end: pick(edit rng, allowed),
+    locks,
   }
-
-  found
 }
 
-// Counts the changes when the settings take turns, and each goes as far as it can.
-fn changes_by_turns(allowed: Set<Setup>, trip: Trip, turns: [Setting]) -> Int? {
-  var at = trip.start, count = 0
-  while at != trip.end {
-    before = count
-    for setting in turns {
-      at = moves(allowed, trip, at, setting).first() else continue
-      count += 1
-    }
-
-    if count == before { return none }
+// Expects an order of just so many changes, or none. A staircase is also tried at its cap.
+fn check_count(envelope: Envelope, model: Model, fewest: Int?) {
+  trip = Trip { start: model.start, end: model.end, locks: model.locks }
+  expect find(envelope, trip, 1000)?.size == fewest
+  if fewest is some(count) and count > 3 {
+    expect find(envelope, trip, count)?.size == count
+    expect find(envelope, trip, count - 1) is none
   }
-
-  count
-}
-
-// The same, when just two take turns, and one change of the third then finishes the trip.
-fn changes_by_waiting(allowed: Set<Setup>, trip: Trip, turns: [Setting]) -> Int? {
-  nearly = trip.end.changed(turns[2], trip.start.get(turns[2]))
-  count = try changes_by_turns(allowed, Trip { ..trip, end: nearly }, turns[..2])
-  if moves(allowed, trip, nearly, turns[2]).has(trip.end) { count + 1 } else { none }
-}
-
-fn fewest_by_turns(allowed: Set<Setup>, trip: Trip) -> Int? {
-  ways = Priority.all.map(one => one.name.split('_').filter_map(name => Setting.from_name(name)))
-  together = ways.filter_map(turns => changes_by_turns(allowed, trip, turns))
-  (together + ways.filter_map(turns => changes_by_waiting(allowed, trip, turns))).min()
-}
-
-// Tries every order that takes no detour, shortest first.
-fn fewest_of_any_order(allowed: Set<Setup>, trip: Trip) -> Int? {
-  var seen = Set.of([trip.start]), latest: List<Setup> = [trip.start], count = 0
-  while not seen.has(trip.end) {
-    reached = latest.flat_map(from => Setting.all.flat_map(one => moves(allowed, trip, from, one)))
-    latest = Set.of(reached).difference(seen).keys()
-    if latest.is_empty() { return none }
-
-    seen.extend(latest)
-    count += 1
-  }
-
-  count
-}
-
-fn random_trip(edit rng: random.Rng, allowed: [Setup]) -> Trip {
-  locks = Locks { rate: rng.below(8) == 0, energy: rng.below(8) == 0, length: rng.below(8) == 0 }
-  Trip { start: pick(edit rng, allowed), end: pick(edit rng, allowed), locks }
 }
 
 test "in a drawn unit, an order is found just when taking turns works" (seed: u32) {
@@ -220,11 +179,11 @@ test "in a drawn unit, an order is found just when taking turns works" (seed: u3
   sample = samples.random_sample(edit rng)
   if sample.allowed.is_empty() { return }
 
-  (envelope, allowed) = (descriptions.compile(sample.description), Set.of(sample.allowed))
+  envelope = descriptions.compile(sample.description)
   for _ in 0..30 {
-    var trip = random_trip(edit rng, sample.allowed)
-    if rng.below(3) == 0 { trip.start = sample.random_setup(edit rng) }
-    expect find(envelope, trip, 1000)?.size == fewest_by_turns(allowed, trip)
+    var model = random_model(edit rng, sample.allowed)
+    if rng.below(3) == 0 { model.start = sample.random_setup(edit rng) }
+    check_count(envelope, model, model.fewest_by_turns())
   }
 }
 
@@ -272,15 +231,10 @@ fn calculate(operator: Char, x: Int, y: Int) -> Int {
 test "a drawn window is crossed whenever any order crosses it, and in as few changes" (seed: u32) {
   var rng = random.new(seed)
   unit = random_window(edit rng)
-  (envelope, allowed) = (descriptions.compile(unit.description), Set.of(unit.allowed))
+  envelope = descriptions.compile(unit.description)
   for _ in 0..5 {
-    trip = random_trip(edit rng, unit.allowed)
-    fewest = fewest_of_any_order(allowed, trip)
-    expect find(envelope, trip, 1000)?.size == fewest
-    if fewest is some(count) and count > 3 {
-      expect find(envelope, trip, count)?.size == count
-      expect find(envelope, trip, count - 1) is none
-    }
+    model = random_model(edit rng, unit.allowed)
+    check_count(envelope, model, model.fewest_of_any_order())
   }
 }
 
@@ -309,14 +263,9 @@ test "a drawn window is crossed if its settings can take turns while the third w
   unit = random_shuttered_window(edit rng)
   if unit.allowed.is_empty() { return }
 
-  (envelope, allowed) = (descriptions.compile(unit.description), Set.of(unit.allowed))
+  envelope = descriptions.compile(unit.description)
   for _ in 0..30 {
-    trip = random_trip(edit rng, unit.allowed)
-    fewest = fewest_by_turns(allowed, trip)
-    expect find(envelope, trip, 1000)?.size == fewest
-    if fewest is some(count) and count > 3 {
-      expect find(envelope, trip, count)?.size == count
-      expect find(envelope, trip, count - 1) is none
-    }
+    model = random_model(edit rng, unit.allowed)
+    check_count(envelope, model, model.fewest_by_turns())
   }
 }
