@@ -166,6 +166,11 @@ test "a parking value outside its range comes before the mistakes that follow bo
   expect refusal("length parks at 1\nrate 1..9\nenergy 1..9") == "0: length has no range"
 }
 
+test "a mistake comes before a parking value whose range hasn't been read" {
+  expect refusal("length parks at 1\nnonsense\nlength 5..9\nrate 1..9\nenergy 1..9")
+    == "2: expected a setting's range, or a limit's name and a colon, but found `nonsense`"
+}
+
 test "a bad line on sweeping or parking is refused at that line" {
   line = each(
     "rate sweeps",

@@ -1,11 +1,12 @@
 import random
 import ../laser { Effort }
-import ../tests/asking { route }
+import ../tests/asking { ask, order_of, route }
 import ../tests/drawn { pick }
 import ../tests/samples
 import ../tests/trips { Model, random_locks }
-import ../tests/units { motors, motors_without, sample_unit, setup, waiting_staircase }
+import ../tests/units { at_least, motors, motors_without, sample_unit, setup, waiting_staircase }
 import ./descriptions
+import ./requests { Acceptable }
 
 const ranges = "rate 1..2000\nenergy 0..400\nlength 1..9000\n"
 const power = ranges + "power: rate * energy <= 40000\npeak: 2 * energy <= length\n"
@@ -136,6 +137,24 @@ test "sweeps make a staircase too, and a locked one never stops on the way" {
   expect route(unit, high_energy, low_energy, Locks { rate: true }) == "in the way: hot, cold"
 }
 
+test "a staircase may jump over a notch, but can't sweep through it" {
+  unit = """
+    rate 1..2000
+    energy 0..400
+    length 190..20000
+    hot: rate * energy <= 4000
+    cold: rate * energy >= 2000
+    notch: rate < 190 or rate > 210
+    """
+
+  (from, wanted) = (setup(400, 10, 250), setup(100, 40, 250))
+  expect route(unit, wanted, from)
+    == "rate 211,10,250; energy 211,18,250; rate 112,18,250; energy 112,35,250; rate 100,35,250; "
+      + "energy 100,40,250"
+
+  expect route("{unit}\nrate sweeps", wanted, from) == "in the way: hot, notch"
+}
+
 test "a staircase may need all three settings" {
   unit = ranges + "a: rate <= energy + 1\nb: energy <= length\nc: length <= rate"
   expect route(unit, setup(3, 3, 3), from: setup(1, 1, 1))
@@ -150,6 +169,14 @@ test "one setting waits while the other two make a staircase" {
     == waiting_staircase
   expect route(unit, wanted, from, locks, Effort { max_changes: 9 })
     == "in the way: average power, compressor, floor"
+}
+
+test "a staircase may sweep through values that aren't acceptable, but can't alter a lock" {
+  unit = "{sample_unit}\nfloor: rate * energy >= 30_000\nrate sweeps\nenergy sweeps\nlength sweeps"
+  (from, wanted) = (setup(600, 50, 1000), setup(1900, 20, 250))
+  plan = ask(unit, wanted, from: from, acceptable: Acceptable { rate: at_least(1900) })
+  expect order_of(plan) == waiting_staircase
+  expect route(unit, wanted, from, Locks { rate: true }) == "in the way: average power, floor"
 }
 
 // Drawn units.

@@ -76,3 +76,8 @@ test "a staircase in which one setting waits comes before parking" {
   expect route(unit, wanted, from, effort: Effort { max_changes: 9 })
     == "park energy 600,0,1000; rate 1900,0,1000; energy 1900,20,1000; length 1900,20,250"
 }
+
+test "a staircase that stops at the parking value doesn't park" {
+  unit = "{sample_unit}\nfloor: rate * energy >= 30_000\nenergy parks at 38"
+  expect route(unit, setup(1900, 20, 250), from: setup(600, 50, 1000)) == waiting_staircase
+}

@@ -62,6 +62,16 @@ test "acceptable values choose the side of a band" {
   expect ask(sample_unit, wanted, acceptable: inside) fails :nothing_fits
 }
 
+test "a tie goes to the lower value wherever the laser is, unless that isn't acceptable" {
+  (from, wanted, locks) = (setup(431, 40, 250), setup(420, 40, 250), Locks { energy: true })
+  lower = ask(motors, wanted, from: from, locks: locks)
+  expect lower.setup == setup(409, 40, 250) and order_of(lower) == "in the way: resonance"
+
+  acceptable = Acceptable { rate: at_least(420) }
+  higher = ask(motors, wanted, from: from, locks: locks, acceptable: acceptable)
+  expect higher.setup == from and higher.order == some([])
+}
+
 test "neither a lock nor an acceptable value gives way to the other" {
   (wanted, locks) = (setup(450, 100, 250), Locks { energy: true })
   fitting = Acceptable { rate: between(400, 500) }

@@ -14,6 +14,14 @@ length can't go down: peak power
 3. change energy: rate 133, energy 300, length 600
 END
 
+# The laser is already there, so the order is empty.
+ask 0 hosts/c/sample.unit 1000,40,250 1000,50,250 rate,energy,length <<END
+nearest: rate 1000, energy 40, length 250
+rate can't go up: average power
+rate can't go up: compressor
+energy can't go up: average power
+END
+
 ask 0 hosts/c/sample.unit 0,0,0 100,100,500 energy,rate,length <<END
 nearest: rate 100, energy 100, length 500
 no order of changes was found
@@ -85,13 +93,51 @@ no allowed setup is acceptable
 END
 done
 
-for rest in energy=.. energy=95 energy=9x.. power=1..2 'energy=95.. energy=..100' energy= =1..2 \
-  energy=-.. energy=1...2 energy=1..2.. energy=..9x energy=1.5.. energy2=1.. 'rate=1.. rate=1..'; do
-  ask 2 hosts/c/sample.unit 1000,40,250 450,100,250 rate,energy,length $rest <<END
+ask_wrongly() {
+  ask 2 hosts/c/sample.unit "$@" <<END
 usage: ask FILE CURRENT WANTED PRIORITY [LOCKED | SETTING=[LOWEST]..[HIGHEST]]...
 as in: ask sample.unit 1000,40,250 420,300,250 rate,length,energy energy rate=100..
 END
+}
+
+for rest in energy=.. energy=95 energy=9x.. power=1..2 'energy=95.. energy=..100' energy= =1..2 \
+  energy=-.. energy=1...2 energy=1..2.. energy=..9x energy=1.5.. energy2=1.. 'rate=1.. rate=1..'; do
+  ask_wrongly 1000,40,250 450,100,250 rate,energy,length $rest
 done
+
+for rest in '1,1 1,1,1 rate,energy,length' '1,1,1 2147483648,1,1 rate,energy,length' \
+  '1,1,1 1,1,1 rate,rate,length'; do
+  ask_wrongly $rest
+done
+
+ask 2 "$out/missing.unit" 1,1,1 1,1,1 rate,energy,length <<END
+$out/missing.unit: No such file or directory
+END
+
+# That goes to standard error.
+[ -z "$("$out/ask" "$out/missing.unit" 1,1,1 1,1,1 rate,energy,length 2>/dev/null)" ]
+
+# To search this unit is to factor a large number.
+cat >"$out/primes.unit" <<END
+rate 1..2000000000
+energy 1..2000000000
+length 1..9
+low: rate * energy >= 999999937 * 999999929
+high: rate * energy <= 999999937 * 999999929
+END
+
+ask 1 "$out/primes.unit" 999999937,999999929,1 1,1,1 rate,energy,length <<END
+the search gave up
+END
+
+ask 0 "$out/primes.unit" 999999937,999999929,1 999999937,999999929,5 rate,energy,length <<END
+nearest: rate 999999937, energy 999999929, length 5
+rate can't go down: low
+rate can't go up: high
+energy can't go down: low
+energy can't go up: high
+1. change length: rate 999999937, energy 999999929, length 5
+END
 
 printf 'rate 1..9\npower: rate * rate < 5\n' >"$out/bad.unit"
 ask 2 "$out/bad.unit" 1,1,1 1,1,1 rate,energy,length <<END
