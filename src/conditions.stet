@@ -2,34 +2,17 @@
 
 import ./formulas { Factor, Formula, TripleFactor, max_factor }
 import ./meaning { Amount, Verdict }
+import ./products { Product }
 import ./setups { Setting, Setup }
 import ./tokens { Mistake, Tokens }
 
-// Which settings a product has.
-data Settings { rate: Bool = false, energy: Bool = false, length: Bool = false }
-
-fn Settings.including(self, setting: Setting) -> Settings {
-  match setting {
-    :rate => Settings { ..self, rate: true }
-    :energy => Settings { ..self, energy: true }
-    :length => Settings { ..self, length: true }
-  }
-}
-
-spec fn Settings.value(self, setup: Setup) -> Int {
-  rate = if @rate { Int(setup.rate) } else { 1 }
-  energy = if @energy { Int(setup.energy) } else { 1 }
-  length = if @length { Int(setup.length) } else { 1 }
-  rate * energy * length
-}
-
-// A product of a number and some settings.
-data Term { factor: Factor, settings: Settings }
+// A number times a product of settings.
+data Term { factor: Factor, product: Product }
 
 spec fn Term.value(self, setup: Setup) -> Int {
   opaque
 
-  @factor * @settings.value(setup)
+  @factor * @product.value(setup)
 }
 
 spec fn value_of(terms: [Term], setup: Setup) -> Int { terms.sum(term => term.value(setup)) }
@@ -171,7 +154,7 @@ fn read_term(edit tokens: Tokens, is_negative: Bool) -> Term {
     }
   }
 
-  var term = Term { factor: if is_negative { -1 } else { 1 }, settings: Settings {} }
+  var term = Term { factor: if is_negative { -1 } else { 1 }, product: Product {} }
   loop {
     decreases tokens.size()
     invariant every setup: Setup {
@@ -202,13 +185,13 @@ fn read_operand(edit tokens: Tokens, term: Term) -> Term {
   }
 
   // The search relies on a formula being a straight line along each setting.
-  settings = term.settings.including(setting)
-  if settings == term.settings {
+  product = term.product.including(setting)
+  if product == term.product {
     fail Mistake { message: "{setting.name} is multiplied by itself" }
   }
 
   tokens.demand(setting.name)
-  Term { ..term, settings }
+  Term { ..term, product }
 }
 
 fn Comparison.opposite(self) -> Comparison {
@@ -224,51 +207,51 @@ fn Comparison.formula(self) -> Formula {
     gathering_keeps_value(@right, setup)
   }
 
-  triple = TripleFactor.of(to_factor(@total(Settings { rate: true, energy: true, length: true })))
+  triple = TripleFactor.of(to_factor(@total(Product { rate: true, energy: true, length: true })))
     else fail Mistake { message: "the factor of rate * energy * length is over 10^9" }
 
   Formula {
-    constant: to_factor(@total(Settings {})) + if @is_strict { 1 } else { 0 },
-    rate: to_factor(@total(Settings { rate: true })),
-    energy: to_factor(@total(Settings { energy: true })),
-    length: to_factor(@total(Settings { length: true })),
-    rate_energy: to_factor(@total(Settings { rate: true, energy: true })),
-    rate_length: to_factor(@total(Settings { rate: true, length: true })),
-    energy_length: to_factor(@total(Settings { energy: true, length: true })),
+    constant: to_factor(@total(Product {})) + if @is_strict { 1 } else { 0 },
+    rate: to_factor(@total(Product { rate: true })),
+    energy: to_factor(@total(Product { energy: true })),
+    length: to_factor(@total(Product { length: true })),
+    rate_energy: to_factor(@total(Product { rate: true, energy: true })),
+    rate_length: to_factor(@total(Product { rate: true, length: true })),
+    energy_length: to_factor(@total(Product { energy: true, length: true })),
     rate_energy_length: triple,
   }
 }
 
-fn Comparison.total(self, settings: Settings) -> i128 {
-  claim result == gathered(@left, settings) - gathered(@right, settings)
+fn Comparison.total(self, product: Product) -> i128 {
+  claim result == gathered(@left, product) - gathered(@right, product)
 
   var total: i128 = 0
   for term in @left {
-    if term.settings == settings { total += term.factor }
+    if term.product == product { total += term.factor }
   }
 
   for term in @right {
-    if term.settings == settings { total -= term.factor }
+    if term.product == product { total -= term.factor }
   }
 
   total
 }
 
-// Adds up the factors of the terms that have just these settings.
-spec fn gathered(terms: [Term], settings: Settings) -> Int {
-  terms.sum(term => if term.settings == settings { term.factor } else { 0 })
+// Adds up the factors of the terms that have this product.
+spec fn gathered(terms: [Term], product: Product) -> Int {
+  terms.sum(term => if term.product == product { term.factor } else { 0 })
 }
 
 spec fn gathered_value(terms: [Term], setup: Setup) -> Int {
   Setup { rate, energy, length } = setup
-  gathered(terms, Settings {})
-    + gathered(terms, Settings { rate: true }) * rate
-    + gathered(terms, Settings { energy: true }) * energy
-    + gathered(terms, Settings { length: true }) * length
-    + gathered(terms, Settings { rate: true, energy: true }) * rate * energy
-    + gathered(terms, Settings { rate: true, length: true }) * rate * length
-    + gathered(terms, Settings { energy: true, length: true }) * energy * length
-    + gathered(terms, Settings { rate: true, energy: true, length: true }) * rate * energy * length
+  gathered(terms, Product {})
+    + gathered(terms, Product { rate: true }) * rate
+    + gathered(terms, Product { energy: true }) * energy
+    + gathered(terms, Product { length: true }) * length
+    + gathered(terms, Product { rate: true, energy: true }) * rate * energy
+    + gathered(terms, Product { rate: true, length: true }) * rate * length
+    + gathered(terms, Product { energy: true, length: true }) * energy * length
+    + gathered(terms, Product { rate: true, energy: true, length: true }) * rate * energy * length
 }
 
 proof fn gathering_keeps_value(terms: [Term], setup: Setup) {
@@ -285,7 +268,7 @@ proof fn gathering_adds_term(terms: [Term], term: Term, setup: Setup) {
   claim gathered_value(terms + [term], setup)
       == gathered_value(terms, setup) + term.value(setup) by {
     unfold term.value(setup)
-    cases term.settings.rate, term.settings.energy, term.settings.length
+    cases term.product.rate, term.product.energy, term.product.length
   }
 }
 

@@ -1,5 +1,6 @@
 // The arithmetic that limits are made of.
 
+import ./products { Product }
 import ./setups { Region, Setting, Setup, Span }
 
 // These two bounds keep a formula's value inside an i128, whatever the setup.
@@ -57,40 +58,34 @@ pub fn Formula.slope(self, setup: Setup, setting: Setting) -> i128 {
   @value(setup.changed(setting, 1)) - @value(setup.changed(setting, 0))
 }
 
-// A position in `factors`. Its bits 1, 2 and 4 say whether the term has rate, energy and length.
-pub type Term = Int where 0 <= it < 8
+// Returns the number that multiplies a product.
+pub fn Formula.factor(self, product: Product) -> Factor {
+  match (product.rate, product.energy, product.length) {
+    (false, false, false) => @constant
+    (true, false, false) => @rate
+    (false, true, false) => @energy
+    (false, false, true) => @length
+    (true, true, false) => @rate_energy
+    (true, false, true) => @rate_length
+    (false, true, true) => @energy_length
+    (true, true, true) => @rate_energy_length
+  }
+}
 
-pub fn Formula.factors(self) -> [Factor; 8] {
-  [
-    @constant,
-    @rate,
-    @energy,
-    @rate_energy,
-    @length,
-    @rate_length,
-    @energy_length,
-    @rate_energy_length,
-  ]
+// Returns the factor of each of `products.all`, which leaves out the constant.
+pub fn Formula.factors(self) -> [Factor; 7] {
+  claim every index, product in products.all { result[index] == @factor(product) }
+
+  [@rate, @energy, @rate_energy, @length, @rate_length, @energy_length, @rate_energy_length]
 }
 
 pub fn Formula.links_settings(self) -> Bool {
-  factors = @factors()
-  has_several_settings(term => factors[term] != 0)
+  products.have_several_settings(product => @factor(product) != 0)
 }
 
 // Says whether two formulas differ only in their constants.
 pub fn Formula.has_terms_of(self, other: Formula) -> Bool {
   Formula { ..self, constant: other.constant } == other
-}
-
-// Says whether the chosen terms have more than one setting among them.
-pub fn has_several_settings(is_chosen: fn(Term) -> Bool) -> Bool {
-  var setting_bits = 0
-  for term in 1..8 {
-    if is_chosen(term) { setting_bits |= term }
-  }
-
-  setting_bits is not 0 | 1 | 2 | 4
 }
 
 // Returns `a * f + b * g`, or none if one of its factors would be too large.
@@ -157,10 +152,10 @@ pub fn Formula.times(self, setting: Setting) -> Formula? {
 // Returns the formula with the smallest factors that's met by the same setups.
 pub fn Formula.reduced(self) -> Formula {
   claim every setup: Setup { result.is_met(setup) == @is_met(setup) } by {
-    scaling_keeps_sign(self, result, max(1, common_divisor(@factors()[1..])), setup)
+    scaling_keeps_sign(self, result, max(1, common_divisor(@factors())), setup)
   }
 
-  divisor = common_divisor(@factors()[1..])
+  divisor = common_divisor(@factors())
   if divisor <= 1 { return self }
 
   Formula {
@@ -177,7 +172,7 @@ pub fn Formula.reduced(self) -> Formula {
 
 proof fn scaling_keeps_sign(large: Formula, small: Formula, scale: Int, setup: Setup) {
   require scale > 0, (small.constant - 1) * scale < large.constant <= small.constant * scale
-  require every term in 1..8 { large.factors()[term] == scale * small.factors()[term] }
+  require every product in products.all { large.factor(product) == scale * small.factor(product) }
 
   claim large.is_met(setup) == small.is_met(setup)
 }

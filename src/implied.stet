@@ -7,8 +7,9 @@
 // A floor on `rate * energy` and a ceiling on `rate * energy * length` meet along a curve too, but
 // they only share a term once the floor has been multiplied by `length`.
 
-import ./formulas { Formula, has_several_settings, weighted_sum }
+import ./formulas { Formula, weighted_sum }
 import ./limits { Limit, satisfies_all }
+import ./products
 import ./setups { Region, Setting, Setup }
 
 // Chooses one of the limits that a setup breaks. Among a table's rows, the one that's broken by
@@ -92,8 +93,8 @@ fn useful_sums(f: Formula, g: Formula) -> List<Formula> {
   }
 
   var sums = List<Formula>()
-  for term in 1..8 {
-    (a, b) = (f.factors()[term], g.factors()[term])
+  for index in 0..products.all.size {
+    (a, b) = (f.factors()[index], g.factors()[index])
     if a.sign() * b.sign() >= 0 { continue }
 
     divisor = a.abs().gcd(b.abs())
@@ -124,5 +125,5 @@ fn multiplied_sums(f: Formula, g: Formula) -> List<Formula> {
 
 // Almost any two limits can cancel one setting, and all those sums would only slow the search.
 fn cancels_several_settings(before: Formula, after: Formula) -> Bool {
-  has_several_settings(term => before.factors()[term] != 0 and after.factors()[term] == 0)
+  products.have_several_settings(one => before.factor(one) != 0 and after.factor(one) == 0)
 }
