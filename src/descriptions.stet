@@ -17,12 +17,11 @@ type Draft {
   names: Set<Text> = Set(),
   limits: List<Limit> = [],
   sweeping: Set<Setting> = Set(),
-  parking: Map<Setting, i32> = Map(),
-  // A parking value may come before its range, so its line is kept for when it's checked.
-  parking_lines: List<ParkingLine> = [],
+  parking: Map<Setting, ParkingLine> = Map(),
 }
 
-data ParkingLine { line: Int, setting: Setting, steps: i32 }
+// A parking value may come before its range, so its line is kept for when it's checked.
+data ParkingLine { line: Int, steps: i32 }
 
 // Says that, for one setup, this draft has all that an earlier one did, and one more range or
 // limit.
@@ -39,8 +38,8 @@ spec fn Draft.moves_as_told(self, earlier: Draft, said: [u8]) -> Bool {
     @sweeping.has(setting)
         == (earlier.sweeping.has(setting) or meaning.says_sweeps(said, setting.name))
       and every steps: i32 {
-        (@parking.get(setting) == steps)
-          == (earlier.parking.get(setting) == steps
+        (@parking.get(setting)?.steps == steps)
+          == (earlier.parking.get(setting)?.steps == steps
             or meaning.says_parks_at(said, setting.name, steps))
       }
   }
@@ -120,7 +119,7 @@ pub fn compile(description: [u8]) -> Envelope fails BadDescription {
 
     invariant every setting: Setting {
       every steps: i32 {
-        (draft.parking.get(setting) == steps)
+        (draft.parking.get(setting)?.steps == steps)
           == meaning.parks_at(lines[..index], setting.name, steps)
       }
     }
@@ -138,7 +137,12 @@ pub fn compile(description: [u8]) -> Envelope fails BadDescription {
     length: draft.range(:length),
   }
 
-  Envelope { ranges, limits: draft.limits, sweeping: draft.sweeping, parking: draft.parking }
+  Envelope {
+    ranges,
+    limits: draft.limits,
+    sweeping: draft.sweeping,
+    parking: draft.parking_values(),
+  }
 }
 
 fn Draft.add_line(edit self, line: [u8], line_number: Int) {
@@ -168,7 +172,7 @@ fn Draft.add_line(edit self, line: [u8], line_number: Int) {
   if rest is some(condition) {
     @add_limit(name.trim(), condition)
   } else {
-    @add_fact(text, line_number)
+    @add_range_or_movement(text, line_number)
   }
 }
 
@@ -194,8 +198,8 @@ fn Draft.add_limit(edit self, name: Str, condition: Str) {
   @names.add(name)
 }
 
-// Adds a line that's about one setting, and begins with its name.
-fn Draft.add_fact(edit self, text: Str, line_number: Int) {
+// Adds a line that gives one setting's range, or says that it sweeps or where it parks.
+fn Draft.add_range_or_movement(edit self, text: Str, line_number: Int) {
   proved require text.cut(':').1 is none
 
   spec name = meaning.next(meaning.tokens_of(text.trim()))
@@ -237,17 +241,26 @@ fn Draft.add_parking(edit self, setting: Setting, edit tokens: Tokens, line: Int
     fail Mistake { message: "{setting.name} already has a parking value" }
   }
 
-  @parking[setting] = i32(steps)
-  @parking_lines.push(ParkingLine { line, setting, steps: i32(steps) })
+  @parking[setting] = ParkingLine { line, steps: i32(steps) }
 }
 
-// Refuses the first parking value that's outside its setting's range, of the ranges so far.
+// Refuses the first parking value that's outside its setting's range, of the ranges so far. A Map
+// keeps the order of the lines.
 fn Draft.check_parking(self) {
-  for ParkingLine { line, setting, steps } in @parking_lines {
+  for setting, ParkingLine { line, steps } in @parking {
     if @ranges.get(setting) is some(range) and not range.has(steps) {
       fail BadDescription { line, message: "{steps} is outside the range of {setting.name}" }
     }
   }
+}
+
+fn Draft.parking_values(self) -> Map<Setting, i32> {
+  claim every setting: Setting { result.get(setting) == @parking.get(setting)?.steps }
+
+  var values = Map<Setting, i32>()
+  for setting, parked in @parking { values[setting] = parked.steps }
+
+  values
 }
 
 fn Draft.add_range(edit self, setting: Setting, edit tokens: Tokens) {
