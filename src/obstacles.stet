@@ -4,7 +4,7 @@ import ./envelopes { Envelope }
 import ./goals { Priority }
 import ./orders { Trip }
 import ./setups { Setup }
-import ./sweeps { is_clear, is_first_forbidden }
+import ./moves { is_clear, is_first_forbidden }
 
 // Says whether this limit is broken by the first forbidden setup of some way of changing each
 // setting once.
@@ -52,7 +52,7 @@ fn first_stop(envelope: Envelope, trip: Trip, turns: Priority) -> Setup? {
   var from = trip.start
   for setting in [turns.first, turns.second, turns.third] {
     to = trip.end.get(setting)
-    if sweeps.first_forbidden(envelope, from, setting, to) is some(stop) { return stop }
+    if moves.first_forbidden(envelope, from, setting, to) is some(stop) { return stop }
     from = from.changed(setting, to)
   }
 

@@ -9,7 +9,7 @@ import ./envelopes { Envelope }
 import ./goals { Priority }
 import ./requests { Locks }
 import ./setups { Setting, Setup }
-import ./sweeps { is_clear }
+import ./moves { is_clear }
 
 // One setting to change, and the whole setup once that's done. If it parks, it takes the setting to
 // its parking value, and a later change takes it to its final one.
@@ -169,18 +169,9 @@ fn advance(envelope: Envelope, trip: Trip, from: Setup, setting: Setting) -> Set
     result == furthest
   }
 
-  to = from.changed(setting, trip.end.get(setting))
-  if to == from { return none }
+  to = trip.end.get(setting)
+  next = try moves.furthest(envelope, from, setting, to)
 
   // A locked setting goes straight to its value, since a stop on the way would alter it.
-  is_locked = trip.locks.has(setting)
-  if envelope.sweeping.has(setting) {
-    forbidden = sweeps.first_forbidden(envelope, from, setting, to.get(setting)) else return to
-    step_back = if forbidden.get(setting) > from.get(setting) { -1 } else { 1 }
-    next = from.changed(setting, i32(forbidden.get(setting) + step_back))
-    return if is_locked or next == from { none } else { next }
-  }
-
-  next = try sweeps.last_allowed(envelope, from, setting, to.get(setting))
-  if is_locked and next != to { none } else { next }
+  if trip.locks.has(setting) and next.get(setting) != to { none } else { next }
 }

@@ -6,7 +6,7 @@
 import ./envelopes { Envelope }
 import ./orders { Change, Trip }
 import ./setups { Setting, Setup }
-import ./sweeps { is_clear }
+import ./moves { is_clear }
 
 // The change moves just its own setting, to and through allowed setups. It goes to its final value,
 // or else it parks, which only the first change of a setting that isn't locked may do.
@@ -108,5 +108,5 @@ fn next_changes(envelope: Envelope, trip: Trip, earlier: [Change]) -> List<Chang
 }
 
 fn can_move(envelope: Envelope, from: Setup, setting: Setting, to: i32) -> Bool {
-  to != from.get(setting) and sweeps.first_forbidden(envelope, from, setting, to) is none
+  to != from.get(setting) and moves.first_forbidden(envelope, from, setting, to) is none
 }

@@ -6,7 +6,7 @@ import ./descriptions
 fn first_forbidden_rate(limits: Str, first: i32, last: i32) -> i32? {
   envelope = descriptions.compile("rate 5..2_000_000_000\nenergy 0..400\nlength 1..9\n{limits}")
   start = Setup { rate: first, energy: 40, length: 1 }
-  Sweep { start, setting: :rate, last }.first_forbidden(envelope)
+  Stretch { start, setting: :rate, last }.exit_from_envelope(envelope)
 }
 
 test "one forbidden value is found among two billion, from either side" {
@@ -35,7 +35,7 @@ test "a value outside the range is forbidden" {
   expect first_forbidden_rate("", i32.min_value(), 9) == i32.min_value()
 }
 
-test "in a drawn unit, a sweep stops where trying each value does" (seed: u32) {
+test "in a drawn unit, a stretch leaves the envelope where trying each value says" (seed: u32) {
   var rng = random.new(seed)
   sample = samples.random_sample(edit rng)
   if sample.allowed.is_empty() { return }
@@ -51,25 +51,7 @@ test "in a drawn unit, a sweep stops where trying each value does" (seed: u32) {
     setting = pick(edit rng, Setting.all)
     (first, last) = (start.get(setting), sample.random_setup(edit rng).get(setting))
     values = List.filled_by((last - first).abs() + 1, i => i32(first + i * (last - first).sign()))
-    expect Sweep { start, setting, last }.first_forbidden(envelope)
+    expect Stretch { start, setting, last }.exit_from_envelope(envelope)
       == values.first_where(steps => not sample.allowed.has(start.changed(setting, steps)))
   }
-}
-
-fn last_allowed_rate(limits: Str, from: i32, to: i32) -> i32? {
-  envelope = descriptions.compile("rate 5..2_000_000_000\nenergy 0..400\nlength 1..9\n{limits}")
-  last_allowed(envelope, Setup { rate: from, energy: 40, length: 1 }, :rate, to)?.rate
-}
-
-test "a jump lands in the last gap between bands, in whatever order they're written" {
-  bands = "a: rate < 500 or rate > 900\nb: rate > 298 or rate < 100\nc: rate < 300 or rate > 499"
-  expect last_allowed_rate(bands, 5, 900) == 299
-  expect last_allowed_rate(bands, 2_000_000_000, 100) == 299
-  expect last_allowed_rate(bands, 299, 900) is none
-}
-
-test "a jump lands within the range" {
-  expect last_allowed_rate("", i32.min_value(), i32.max_value()) == 2_000_000_000
-  expect last_allowed_rate("", i32.max_value(), i32.min_value()) == 5
-  expect last_allowed_rate("", 0, 4) is none
 }
