@@ -1,24 +1,24 @@
 // Names the limits that rule out changing each setting once.
 
 import ./envelopes { Envelope }
-import ./goals { Priority }
-import ./orders { Trip }
-import ./setups { Setup }
 import ./moves { is_clear, is_first_forbidden }
+import ./orders { Trip }
+import ./sequences { Sequence }
+import ./setups { Setup }
 
 // Says whether this limit is broken by the first forbidden setup of some way of changing each
 // setting once.
 pub spec fn is_in_the_way(envelope: Envelope, trip: Trip, name: [u8]) -> Bool {
-  any turns in Priority.all {
+  any sequence in Sequence.all {
     any setup: Setup {
-      stops_at(envelope, trip, turns, setup) and envelope.is_broken(name, setup)
+      stops_at(envelope, trip, sequence, setup) and envelope.is_broken(name, setup)
     }
   }
 }
 
 // Says whether this is the first forbidden setup, when the settings change in this sequence.
-spec fn stops_at(envelope: Envelope, trip: Trip, turns: Priority, setup: Setup) -> Bool {
-  (first, second, third, end) = (turns.first, turns.second, turns.third, trip.end)
+spec fn stops_at(envelope: Envelope, trip: Trip, sequence: Sequence, setup: Setup) -> Bool {
+  (first, second, third, end) = (sequence.first, sequence.second, sequence.third, trip.end)
   after_one = trip.start.changed(first, end.get(first))
   after_two = after_one.changed(second, end.get(second))
   if not is_clear(envelope, trip.start, first, end.get(first)) {
@@ -40,17 +40,22 @@ pub fn find(envelope: Envelope, trip: Trip) -> List<Text> {
   }
 
   var stops = List<Setup>()
-  for turns in Priority.all { stops.push(first_stop(envelope, trip, turns) else return []) }
+  for sequence in Sequence.all {
+    stops.push(first_stop(envelope, trip, sequence) else return [])
+  }
 
   envelope.broken_by_any(stops)
 }
 
-fn first_stop(envelope: Envelope, trip: Trip, turns: Priority) -> Setup? {
-  claim (result is none) == trip.is_direct(envelope, turns.first, turns.second, turns.third)
-  claim every setup: Setup { (result == setup) == stops_at(envelope, trip, turns, setup) }
+fn first_stop(envelope: Envelope, trip: Trip, sequence: Sequence) -> Setup? {
+  claim (result is none)
+    == trip.is_direct(envelope, sequence.first, sequence.second, sequence.third)
+  claim every setup: Setup {
+    (result == setup) == stops_at(envelope, trip, sequence, setup)
+  }
 
   var from = trip.start
-  for setting in [turns.first, turns.second, turns.third] {
+  for setting in [sequence.first, sequence.second, sequence.third] {
     to = trip.end.get(setting)
     if moves.first_forbidden(envelope, from, setting, to) is some(stop) { return stop }
     from = from.changed(setting, to)

@@ -6,10 +6,10 @@
 // Going early can shut a staircase off, so each setting is also tried waiting for the other two.
 
 import ./envelopes { Envelope }
-import ./goals { Priority }
-import ./requests { Locks }
-import ./setups { Setting, Setup }
 import ./moves { is_clear }
+import ./requests { Locks }
+import ./sequences { Sequence }
+import ./setups { Setting, Setup }
 
 // One setting to change, and the whole setup once that's done. If it parks, it takes the setting to
 // its parking value, and a later change takes it to its final one.
@@ -82,7 +82,8 @@ pub spec fn Trip.is_direct(
     and is_clear(envelope, after_two, third, @end.get(third))
 }
 
-// Tries each way of taking turns, and returns the first that needs fewest changes.
+// Tries each sequence, and then each with its third setting waiting. Returns the first order that
+// has the fewest changes.
 pub fn find(envelope: Envelope, trip: Trip, max_changes: Int) -> List<Change>? {
   claim if result is some(changes) { trip.is_made_by(envelope, changes) }
   claim if result is some(changes) { changes.size <= max(max_changes, 0) }
@@ -93,40 +94,75 @@ pub fn find(envelope: Envelope, trip: Trip, max_changes: Int) -> List<Change>? {
   }
 
   var best: List<Change>? = none, most = max_changes
-  for third_waits in [false, true] {
-    for turns in Priority.all {
-      if trip.adds_nothing(turns, third_waits, most) { continue }
+  for sequence in Sequence.all {
+    if trip.is_repeat(sequence) { continue }
 
-      if take_turns(envelope, trip, turns, third_waits, most) is some(changes) {
-        most = changes.size - 1
-        best = changes
-      }
-    }
+    changes = take_turns(envelope, trip, sequence, most) else continue
+    most = changes.size - 1
+    best = changes
+  }
+
+  for sequence in Sequence.all {
+    if not trip.can_gain_by_waiting(most) { break }
+
+    changes = let_third_wait(envelope, trip, sequence, most) else continue
+    most = changes.size - 1
+    best = changes
   }
 
   best
 }
 
-// Says whether a way of taking turns could only repeat another. If just two settings change, the
-// other need only be tried in third place. Waiting only matters in a staircase of all three.
-fn Trip.adds_nothing(self, turns: Priority, third_waits: Bool, max_changes: Int) -> Bool {
-  changing = Setting.all.count(setting => @start.get(setting) != @end.get(setting))
-  if third_waits { return changing < 3 or max_changes <= 3 }
+fn Trip.alters(self, setting: Setting) -> Bool { @start.get(setting) != @end.get(setting) }
 
-  changing == 2 and @start.get(turns.third) != @end.get(turns.third)
+// Says whether a sequence would make the same changes as another. A setting that stays as it is
+// takes no turn, so it need only be tried in last place.
+fn Trip.is_repeat(self, sequence: Sequence) -> Bool {
+  @alters(sequence.third) and not (@alters(sequence.first) and @alters(sequence.second))
 }
 
+// Waiting only finds a new order if all the settings change, and there's room for a staircase,
+// which has more changes than there are settings.
+fn Trip.can_gain_by_waiting(self, max_changes: Int) -> Bool {
+  Setting.all.all(setting => @alters(setting)) and max_changes > Setting.all.size
+}
+
+// The first two settings take turns to their final values, and one change of the third then
+// finishes the trip.
+fn let_third_wait(
+  envelope: Envelope,
+  trip: Trip,
+  sequence: Sequence,
+  max_changes: Int,
+) -> List<Change>? {
+  proved require max_changes > 0
+
+  claim if result is some(changes) { trip.is_made_by(envelope, changes) }
+  claim if result is some(changes) { trip.count_changed(trip.end) <= changes.size <= max_changes }
+
+  nearly = trip.end.changed(sequence.third, trip.start.get(sequence.third))
+  changes = try take_turns(envelope, Trip { ..trip, end: nearly }, sequence, max_changes - 1)
+  if advance(envelope, trip, nearly, sequence.third) != trip.end { return none }
+
+  changes + [Change { setting: sequence.third, setup: trip.end }]
+}
+
+// The settings take turns until the trip is made, or none of them can move.
 fn take_turns(
   envelope: Envelope,
   trip: Trip,
-  turns: Priority,
-  third_waits: Bool,
+  sequence: Sequence,
   max_changes: Int,
 ) -> List<Change>? {
   claim if result is some(changes) { trip.is_made_by(envelope, changes) }
 
+  // A setting that's already at its final value stays there.
+  claim if result is some(changes) {
+    every change in changes { trip.alters(change.setting) }
+  }
+
   spec fewest = trip.count_changed(trip.end)
-  spec is_direct = trip.is_direct(envelope, turns.first, turns.second, turns.third)
+  spec is_direct = trip.is_direct(envelope, sequence.first, sequence.second, sequence.third)
   claim if result is some(changes) { fewest <= changes.size <= max(max_changes, 0) }
   claim if is_direct and fewest <= max_changes {
     result is some(changes) and changes.size == fewest
@@ -139,14 +175,16 @@ fn take_turns(
 
     // Each change so far is a permitted one.
     invariant trip.permits_all(envelope, changes)
+    invariant every change in changes { trip.alters(change.setting) }
+    invariant every setting: Setting {
+      trip.alters(setting) or setup.get(setting) == trip.end.get(setting)
+    }
+
     invariant trip.count_changed(setup) <= changes.size <= max(max_changes, 0)
     invariant if is_direct and changes.size > 0 { setup == trip.end and changes.size == fewest }
 
     size_before = changes.size
-    for setting in [turns.first, turns.second, turns.third] {
-      would_finish = setup.changed(setting, trip.end.get(setting)) == trip.end
-      if third_waits and setting == turns.third and not would_finish { continue }
-
+    for setting in [sequence.first, sequence.second, sequence.third] {
       setup = advance(envelope, trip, setup, setting) else continue
       changes.push(Change { setting, setup })
     }
