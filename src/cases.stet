@@ -5,6 +5,7 @@
 // along a curve. Here each is assumed in turn, and a region is ruled out if all of them lead
 // nowhere.
 
+import ./choices
 import ./cuts
 import ./formulas { Formula }
 import ./goals { Priority }
@@ -14,6 +15,11 @@ import ./setups { Region, Setup }
 
 // Each case reads all the limits, so a longer limit waits until cuts have left it this few.
 const max_cases = 16
+
+// To peel is to try the nearest value of the setting that matters most by itself. With that setting
+// fixed, a premise such as `energy * length > 4000` is a threshold that one cut settles, and not a
+// curve to follow. But a peel gets past only one value, so most depths are left to the other cuts.
+const depths_per_peel = 3
 
 // Says whether some limit has more than one alternative that links settings.
 pub fn are_needed(limits: [Limit]) -> Bool {
@@ -41,25 +47,23 @@ pub fn split(
     }
   }
 
-  // A limit that the nearest setup satisfies may still be the link between two others.
   undecided = limits.filter(limit => not (limit.holds(nearest) and limit.holds_throughout(region)))
-  chosen = cuts.take_turn(if depth % 2 == 0 { broken } else { undecided[..] }, depth / 2)
-  if rule_out(chosen, undecided, region) { return [] }
+  chosen = choices.limit_for_cases(broken, undecided, depth)
+  if every_case_fails(chosen, undecided, region) { return [] }
 
-  // At every third depth, the nearest value of the setting that matters most is tried by itself.
-  if depth % 3 == 2 and cuts.peel(region, nearest, priority) is some((lower, upper)) {
+  if depth % depths_per_peel == depths_per_peel - 1
+      and cuts.peel(region, nearest, priority) is some((lower, upper)) {
     return [lower, upper]
   }
 
-  for setting in [priority.first, priority.second, priority.third] {
-    edge = cuts.find_edge(
-      region,
-      setting,
-      nearest.get(setting),
-      slab => rule_out(chosen, undecided, slab),
-    ) else continue
-    (lower, upper) = region.cut(setting, edge)
-    return [lower, upper].filter(part => not rule_out(chosen, undecided, part))
+  parts = cuts.past_ruled_out(
+    region,
+    nearest,
+    priority,
+    slab => every_case_fails(chosen, undecided, slab),
+  )
+  if parts is some((lower, upper)) {
+    return [lower, upper].filter(part => not every_case_fails(chosen, undecided, part))
   }
 
   (lower, upper) = cuts.halve(region, nearest, broken, depth)
@@ -67,7 +71,7 @@ pub fn split(
 }
 
 // Returns true if the limits rule out the region, whichever alternative of the chosen one is met.
-fn rule_out(chosen: Limit, limits: [Limit], region: Region) -> Bool {
+fn every_case_fails(chosen: Limit, limits: [Limit], region: Region) -> Bool {
   claim every setup: Setup {
     if result and region.has(setup) and setup.has_no_negatives() {
       not (chosen.is_satisfied(setup) and satisfies_all(limits, setup))

@@ -1,52 +1,58 @@
-// Chooses where the search cuts a region in two.
+// The ways in which a search can cut a region in two.
 //
 // Any cut would give the same answer, but a poor one can chop the region up along the whole edge of
 // a limit. The best cut leaves a part that's ruled out, since the queue then doesn't grow.
 
+import ./choices
 import ./formulas { Formula }
 import ./goals { Priority }
 import ./limits { Limit, is_open, rule_out, satisfies_all }
 import ./setups { Region, Setting, Setup, Span }
 
-const large_prime = 1_000_003
-
-// Splits a region whose nearest setup breaks these limits. `depth` counts the splits that made it.
-pub fn split(
+// Cuts where the values that are ruled out around the nearest setup end, in the first setting that
+// has such an end.
+pub fn past_ruled_out(
   region: Region,
   nearest: Setup,
-  broken: [Limit],
   priority: Priority,
-  depth: Size,
-) -> (Region, Region) {
+  is_ruled_out: fn(Region) -> Bool,
+) -> (Region, Region)? {
+  proved require region.has(nearest)
+
+  claim if result is some(parts) { divides(parts, region) }
+
+  for setting in [priority.first, priority.second, priority.third] {
+    edge = find_edge(region, setting, nearest.get(setting), is_ruled_out) else continue
+    return region.cut(setting, edge)
+  }
+
+  none
+}
+
+// Cuts at the edge of one alternative of a broken limit. `depth` counts the splits that made the
+// region.
+pub fn follow(region: Region, nearest: Setup, broken: [Limit], depth: Size) -> (Region, Region) {
   proved require region.has(nearest) and is_open(broken, region)
   proved require not broken.is_empty() and every limit in broken { not limit.is_satisfied(nearest) }
 
   claim divides(result, region)
 
-  for setting in [priority.first, priority.second, priority.third] {
-    edge =
-      find_edge(region, setting, nearest.get(setting), slab => rule_out(broken, slab)) else continue
-    return region.cut(setting, edge)
-  }
-
-  // Otherwise follow one alternative of a limit.
-  limit = limit_to_follow(broken, depth)
+  limit = choices.limit_to_follow(broken, depth)
   formula = limit.alternatives.first_where(one => not one.is_positive_in(region))
     else panic("a region that's ruled out isn't split")
 
   cut_at_edge(region, nearest, formula)
 }
 
-// Splits a region as `split` does, but halfway, unless a broken limit has a threshold of one
-// setting. Going from the edge of one alternative to that of another can take a split for each
-// step.
+// Cuts as `follow` does, but halfway, unless the limit has a threshold of one setting. Going from
+// the edge of one alternative to that of another can take a split for each step.
 pub fn halve(region: Region, nearest: Setup, broken: [Limit], depth: Size) -> (Region, Region) {
   proved require region.has(nearest) and is_open(broken, region)
   proved require not broken.is_empty() and every limit in broken { not limit.is_satisfied(nearest) }
 
   claim divides(result, region)
 
-  open = limit_to_follow(broken, depth).open_alternatives(region)
+  open = choices.limit_to_follow(broken, depth).open_alternatives(region)
   if open.first_where(one => not one.links_settings()) is some(threshold) {
     return cut_at_edge(region, nearest, threshold)
   }
@@ -118,7 +124,7 @@ pub fn trim(region: Region, nearest: Setup, limits: [Limit]) -> Region? {
 
 // If one value of a setting is ruled out all across the region, this finds an end of the run of
 // such values. It returns the lower of the two values that meet there.
-pub fn find_edge(
+fn find_edge(
   region: Region,
   setting: Setting,
   steps: i32,
@@ -150,24 +156,6 @@ pub fn find_edge(
 fn gap(a: i32, b: i32) -> Int { Int(max(a, b)) - min(a, b) }
 
 fn middle(a: i32, b: i32) -> i32 { i32((Int(a) + b).floor_div(2)) }
-
-// A limit that links no settings goes first, as a few splits settle it. The others take turns,
-// since any of them may be what rules a region out.
-fn limit_to_follow(broken: [Limit], depth: Size) -> read Limit {
-  proved require not broken.is_empty()
-
-  broken.first_where(limit => not limit.alternatives.any(formula => formula.links_settings()))
-    else take_turn(broken, depth)
-}
-
-// The turns jump about, or else a table's rows would be cut off one at a time.
-pub fn take_turn(limits: [Limit], turn: Size) -> read Limit {
-  proved require not limits.is_empty()
-
-  claim limits.has(result)
-
-  limits[Int(i128(turn + 1) * large_prime % limits.size)]
-}
 
 // Chooses the setting that has most effect on a formula that the nearest setup doesn't meet.
 fn setting_to_cut(region: Region, nearest: Setup, formula: Formula) -> Setting {

@@ -12,24 +12,6 @@ import ./limits { Limit, satisfies_all }
 import ./products
 import ./setups { Region, Setting, Setup }
 
-// Chooses one of the limits that a setup breaks. Among a table's rows, the one that's broken by
-// most is the tightest. But unlike limits can't be compared, so at every other depth they take
-// turns.
-pub fn limit_to_pair(broken: [Limit], setup: Setup, depth: Size) -> read Limit {
-  proved require not broken.is_empty()
-
-  claim broken.has(result)
-
-  if depth % 2 == 1 { return broken[depth / 2 % broken.size] }
-  broken.max_by(limit => excess(limit, setup)) else panic("some limit is broken")
-}
-
-fn excess(limit: Limit, setup: Setup) -> i128 {
-  var most: i128 = 0
-  for formula in limit.alternatives { most = max(most, formula.value(setup)) }
-  most
-}
-
 // Sums of two limits as they are, and sums in which one was first multiplied by a setting.
 pub data Sums { plain: List<Limit> = [], multiplied: List<Limit> = [] }
 

@@ -10,6 +10,7 @@
 // way, and so it has a search of its own.
 
 import ./cases
+import ./choices
 import ./cuts
 import ./envelopes { Ranges }
 import ./goals { Goal, Rank }
@@ -115,12 +116,17 @@ fn branch(
     }
 
     // Two limits together may rule out what neither does alone.
-    sums = implied.find(implied.limit_to_pair(broken, setup, candidate.depth), limits)
+    sums = implied.find(choices.limit_to_pair(broken, setup, candidate.depth), limits)
     if rule_out(sums.plain, candidate.region) { continue }
 
     viable = cuts.trim(candidate.viable, best, sums.multiplied) else continue
     in_the_way = broken + sums.plain.filter(sum => not sum.holds(setup))
-    (lower, upper) = cuts.split(candidate.region, setup, in_the_way, goal.priority, candidate.depth)
+    (lower, upper) = cuts.past_ruled_out(
+      candidate.region,
+      setup,
+      goal.priority,
+      slab => rule_out(in_the_way, slab),
+    ) else cuts.follow(candidate.region, setup, in_the_way, candidate.depth)
     offer(edit queue, limits, goal, lower, viable, candidate.depth + 1)
     offer(edit queue, limits, goal, upper, viable, candidate.depth + 1)
   }
