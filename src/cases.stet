@@ -1,16 +1,19 @@
-// Splits a region by taking a limit's alternatives one at a time.
+// The search by cases, which takes a limit's alternatives one at a time.
 //
-// implied.find only adds one alternative of each limit. That's not enough for `a or b` if both link
-// settings, as those of a band on `rate * energy` do, since either may be what meets another limit
-// along a curve. Here each is assumed in turn, and a region is ruled out if all of them lead
-// nowhere.
+// The search by pairs only adds one alternative of each limit. That's not enough for `a or b` if
+// both link settings, as those of a band on `rate * energy` do, since either may be what meets
+// another limit along a curve. Here each is assumed in turn, and a region is ruled out if all of
+// them lead nowhere.
 
 import ./choices
 import ./cuts
+import ./envelopes { Ranges }
 import ./formulas { Formula }
-import ./goals { Priority }
+import ./goals { Goal, Priority }
 import ./implied
 import ./limits { Limit, is_open, satisfies_all }
+import ./outcomes { Outcome, fits }
+import ./queues { Queue }
 import ./setups { Region, Setup }
 
 // Each case reads all the limits, so a longer limit waits until cuts have left it this few.
@@ -26,9 +29,47 @@ pub fn are_needed(limits: [Limit]) -> Bool {
   limits.any(limit => limit.alternatives.count(formula => formula.links_settings()) > 1)
 }
 
+// Gives up if it would have to split more than `max_splits` regions.
+pub fn search(limits: [Limit], region: Ranges, goal: Goal, max_splits: u32) -> Outcome {
+  claim result.is_right(limits, region, goal)
+
+  // Each region is noted with its depth, which counts the splits that made it.
+  var queue = Queue<Size>.new(goal), splits = 0
+  queue.offer(limits, region, 0)
+
+  loop {
+    decreases max_splits - splits
+    invariant queue.goal == goal
+    invariant every queued in queue.candidates() {
+      region.contains(queued.region) and is_open(limits, queued.region) and queued.note <= splits
+    }
+
+    invariant every other: Setup {
+      if fits(limits, region, other) { queue.covers(other) }
+    }
+
+    candidate = queue.pop() else return :nothing_fits
+    (nearest, depth) = (goal.nearest_in(candidate.region), candidate.note)
+    broken = limits.filter(limit => not limit.holds(nearest))
+    if broken.is_empty() { return :found(nearest) }
+    if splits >= max_splits { return :gave_up }
+
+    splits += 1
+    parts = split(limits, candidate.region, nearest, broken, goal.priority, depth)
+    for index, part in parts {
+      invariant every other: Setup {
+        if fits(limits, region, other) {
+          queue.covers(other) or any later in parts[index..] { later.has(other) }
+        }
+      }
+
+      queue.offer(limits, part, depth + 1)
+    }
+  }
+}
+
 // Returns the parts that are left of a region whose nearest setup breaks some of the limits.
-// `depth` counts the splits that made it.
-pub fn split(
+fn split(
   limits: [Limit],
   region: Region,
   nearest: Setup,

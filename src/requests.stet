@@ -2,7 +2,8 @@
 
 import ./envelopes { Envelope }
 import ./goals { Goal, Priority }
-import ./search { Outcome }
+import ./outcomes { Outcome }
+import ./search
 import ./setups { Region, Setting, Setup, Span }
 
 // The settings that have to be exactly as the customer asked.

@@ -3,8 +3,9 @@
 import ../laser { Effort, Plan, Unit }
 import ../src/descriptions
 import ../src/goals { Goal, Priority }
+import ../src/outcomes { Outcome }
 import ../src/requests { Acceptable, Locks, Request }
-import ../src/search { Outcome }
+import ../src/search
 import ../src/setups { Setup }
 
 pub const usual_start = Setup { rate: 1000, energy: 40, length: 250 }
