@@ -124,6 +124,12 @@ export fn Unit.broken_limits(self, setup: Setup) -> List<Text> {
 // Answers a request for a laser that's now at `current`, which only affects the order and what's in
 // its way.
 export fn Unit.plan(self, current: Setup, request: Request, effort: Effort) -> Plan fails Refusal {
+  // These claims come in the order of README.md's list. One that says "again" follows from those
+  // above it, and is kept since it would catch a slip in a spec function that they use.
+  spec trip = Trip { start: current, end: result.setup, locks: request.locks }
+
+  // ---- The answer ----
+
   // The setup satisfies all the limits, and has the locked values.
   claim if succeeds {
     @envelope.allows(result.setup) and request.is_kept_by(result.setup)
@@ -135,7 +141,7 @@ export fn Unit.plan(self, current: Setup, request: Request, effort: Effort) -> P
   // Any other request's answer is acceptable in all three settings.
   claim if succeeds and not @envelope.allows(request.wanted) { request.accepts(result.setup) }
 
-  // No value is ever altered past the lowest or the highest that the customer gave.
+  // Again, without `accepts`: no value is altered past the lowest or the highest that was given.
   claim every setting: Setting {
     if succeeds and result.setup.get(setting) != request.wanted.get(setting) {
       (bounds, steps) = (request.acceptable.get(setting), result.setup.get(setting))
@@ -151,8 +157,8 @@ export fn Unit.plan(self, current: Setup, request: Request, effort: Effort) -> P
     }
   }
 
-  // Whatever the priorities, no value is further from the request than the other two and its
-  // own acceptable values make it.
+  // Again, without `prefers`: whatever the priorities, no value is further from the request than
+  // the other two and its own acceptable values make it.
   claim every setting: Setting {
     every steps: i32 {
       if succeeds
@@ -164,16 +170,42 @@ export fn Unit.plan(self, current: Setup, request: Request, effort: Effort) -> P
     }
   }
 
+  // ---- The bindings ----
+
+  // Each limit that one step would break is listed for that step, and no other is.
+  claim every binding: Binding {
+    if succeeds {
+      result.bindings.has(binding) == binding.applies(@envelope, result.setup)
+    }
+  }
+
+  // Again, without `applies`: a value that falls short of the request has a binding toward it,
+  // unless it's at the end of the acceptable values and the wanted one is beyond that.
+  claim every setting: Setting {
+    if succeeds and result.setup.get(setting) != request.wanted.get(setting) {
+      is_below = result.setup.get(setting) < request.wanted.get(setting)
+      bounds = request.acceptable.get(setting)
+      end = if is_below { bounds.highest } else { bounds.lowest }
+      bindings.stops(result.bindings, setting, if is_below { :up } else { :down })
+        or end == Int(result.setup.get(setting))
+    }
+  }
+
+  // The list depends only on the unit and the answer. The claims above leave its order and any
+  // repeats open, and this passes on what the tests show about those.
+  claim if succeeds { result.bindings == bindings.find(@envelope, result.setup) }
+
+  // ---- What an order does ----
+
   // Each setup along the way satisfies all the limits, and the changes lead to the answer with no
   // detour but parking.
   claim if succeeds and result.order is some(changes) {
-    trip = Trip { start: current, end: result.setup, locks: request.locks }
     (trip.is_made_by(@envelope, changes) or parking.is_order(@envelope, trip, changes))
       and every change in changes { @envelope.allows(change.setup) }
       and changes.size <= effort.max_changes
   }
 
-  // A setting that sweeps never passes through a setup that breaks a limit.
+  // Again, without `is_clear`: a setting that sweeps never passes through a forbidden setup.
   claim if succeeds and result.order is some(changes) {
     every i, change in changes {
       from = if i == 0 { current } else { changes[i - 1].setup }
@@ -187,40 +219,41 @@ export fn Unit.plan(self, current: Setup, request: Request, effort: Effort) -> P
     }
   }
 
+  // Again, without either `permits`: a locked setting is never parked, and only ever has its
+  // current value or the wanted one.
+  claim if succeeds and result.order is some(changes) {
+    every change in changes {
+      every setting: Setting {
+        if request.locks.has(setting) {
+          steps = change.setup.get(setting)
+          (steps == current.get(setting) or steps == request.wanted.get(setting))
+            and not (change.parks and change.setting == setting)
+        }
+      }
+    }
+  }
+
+  // ---- When there's an order ----
+
   // If changing each setting once would work, there's an order, and it has no more changes than
   // that.
   claim if succeeds {
-    trip = Trip { start: current, end: result.setup, locks: request.locks }
     fewest = trip.count_changed(result.setup)
     if trip.has_direct_order(@envelope) and fewest <= effort.max_changes {
       result.order is some(changes) and changes.size == fewest
     }
   }
 
-  // A locked setting is never parked, and only ever has its current value or the locked one.
-  claim if succeeds and result.order is some(changes) {
-    trip = Trip { start: current, end: request.wanted, locks: request.locks }
-    every change in changes {
-      trip.respects_locks(change.setup) and not (change.parks and request.locks.has(change.setting))
-    }
-  }
-
   // Nothing is parked if changing each setting once would work, whatever the effort.
-  claim if succeeds and result.order is some(changes) {
-    trip = Trip { start: current, end: result.setup, locks: request.locks }
-    if trip.has_direct_order(@envelope) {
-      every change in changes { not change.parks }
-    }
+  claim if succeeds and result.order is some(changes) and trip.has_direct_order(@envelope) {
+    every change in changes { not change.parks }
   }
 
   // If parking would work, there's an order. If that one parks, it has the fewest changes that can.
   claim every other: List<Change> {
-    if succeeds and other.size <= effort.max_changes {
-      trip = Trip { start: current, end: result.setup, locks: request.locks }
-      if parking.is_order(@envelope, trip, other) {
-        result.order is some(changes)
-          and (changes.size <= other.size or every change in changes { not change.parks })
-      }
+    if succeeds and other.size <= effort.max_changes and parking.is_order(@envelope, trip, other) {
+      result.order is some(changes)
+        and (changes.size <= other.size or every change in changes { not change.parks })
     }
   }
 
@@ -228,31 +261,9 @@ export fn Unit.plan(self, current: Setup, request: Request, effort: Effort) -> P
   // rules out changing each setting once. Those named are the ones that each such way would break
   // first.
   claim if succeeds {
-    trip = Trip { start: current, end: result.setup, locks: request.locks }
     is_blocked = result.order is none and not trip.has_direct_order(@envelope)
     result.in_the_way.is_empty() != is_blocked and every name: Text {
       result.in_the_way.has(name) == (is_blocked and obstacles.is_in_the_way(@envelope, trip, name))
-    }
-  }
-
-  // Each limit that one step would break is listed for that step, and no other is.
-  claim every binding: Binding {
-    if succeeds {
-      result.bindings.has(binding) == binding.applies(@envelope, result.setup)
-    }
-  }
-
-  claim if succeeds { result.bindings == bindings.find(@envelope, result.setup) }
-
-  // A value that falls short of the request has a limit in its way, unless it's at the end of the
-  // acceptable values and the wanted one is beyond that.
-  claim every setting: Setting {
-    if succeeds and result.setup.get(setting) != request.wanted.get(setting) {
-      is_below = result.setup.get(setting) < request.wanted.get(setting)
-      bounds = request.acceptable.get(setting)
-      end = if is_below { bounds.highest } else { bounds.lowest }
-      bindings.stops(result.bindings, setting, if is_below { :up } else { :down })
-        or end == Int(result.setup.get(setting))
     }
   }
 

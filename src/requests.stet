@@ -10,6 +10,8 @@ import ./setups { Region, Setting, Setup, Span }
 pub data Locks { rate: Bool = false, energy: Bool = false, length: Bool = false }
 
 pub fn Locks.has(self, setting: Setting) -> Bool {
+  claim result == [@rate, @energy, @length][Int(setting)]
+
   match setting {
     :rate => @rate
     :energy => @energy
