@@ -33,8 +33,8 @@ These are the ones that neither SPEC.md nor README.md gives.
 
 ### Answers
 - Nearness is measured from the wanted values, even those that aren't acceptable.
-- Unless the wanted setup is allowed, nothing fits if a locked value isn't acceptable, or if a lowest
-  is above its highest. The small caller doesn't count that as malformed.
+- Unless the wanted setup is allowed, nothing fits if a locked value isn't acceptable, or if a
+  lowest is above its highest. The small caller doesn't count that as malformed.
 - If two setups are equally near in all three settings, the one with lower values wins, starting
   from the setting that matters most.
 - Bindings are listed for any answer at a limit's edge, even an unchanged or a locked value. They
@@ -46,8 +46,6 @@ These are the ones that neither SPEC.md nor README.md gives.
 - The lines on sweeping and parking affect only the order and the limits in the way.
 - Of the orders of one kind that are found, one with the fewest changes is returned. Priorities play
   no part, and nor does `max_splits`.
-- An empty order means that the laser is already there. An order that would have more than
-  `max_changes` changes, 1,000 by default, counts as not found.
 - In a staircase, a sweep stops just before the first forbidden value, while a jump goes to the
   furthest allowed one.
 - A change that happens to stop at the parking value, as a final value or in a staircase, isn't said
